@@ -1,0 +1,14 @@
+# Notes
+
+## Open questions about the spec
+- **What happens when clocks change?** The spec's week is a circle of fixed length, and converting never changes a schedule's total. Neither is true of a real week in which daylight saving starts or ends. So the finder takes every zone's offset at one moment, and says until when its answer holds: the next clock change in the operator's zone or in that of a system in the set. It doesn't look for a slot that holds all year.
+- **Where do the systems come from?** The spec doesn't say. They're read from a CSV file that's named on the command line.
+
+## Rules that must always hold
+1. I'm never shown a minute as shared unless every system in my set allows it.
+2. A window that crosses Sunday midnight is one window, not two.
+3. Seeing a system's hours in another zone never gains or loses it a minute.
+4. No shared minute is missed: each window is as long as it can be, and none touches or overlaps another.
+5. The window that's marked as the longest is the longest.
+6. The local times that I copy out are the window that I chose, and lie within each system's own hours.
+7. Every system in my set is in the catalog, and is in the set only once.
