@@ -5,6 +5,9 @@ pub type Schedule { allowed: List<Bool> } where allowed.size == minutes_per_week
 
 pub fn Schedule.allows(self, minute: Minute) -> Bool { @allowed[minute] }
 
+// The first minute that isn't allowed, or none if the whole week is.
+pub fn Schedule.first_gap(self) -> Minute? { @allowed.find(false) }
+
 pub fn Schedule.total_minutes(self) -> Size { @allowed.count(is_allowed => is_allowed) }
 
 // The spans may overlap, and may come in any order.
