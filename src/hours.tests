@@ -1,0 +1,64 @@
+fn reworded(text: Str) -> Text { parse(text).map(span => format_span(span)).join("; ") }
+
+test "minute 0 is Monday 00:00" {
+  expect parse("Mon 00:00-00:01") == [Span { start: 0, length: 1 }]
+  expect parse("Sun 23:59-24:00") == [Span { start: 10_079, length: 1 }]
+}
+
+test "hours that end before they start go on into the next day" {
+  expect reworded("Sun 22:00-02:30") == "Sun 22:00-Mon 02:30"
+  expect reworded("Tue 22:00-00:00") == "Tue 22:00-Wed 00:00"
+}
+
+test "a range of days may go past Sunday" {
+  expect reworded("Sat-Mon 23:00-01:00")
+    == "Sat 23:00-Sun 01:00; Sun 23:00-Mon 01:00; Mon 23:00-Tue 01:00"
+  expect parse("daily 00:00-24:00") == parse("Mon-Sun 00:00-24:00")
+}
+
+test "hours may name the day that they end" {
+  expect parse("Fri 20:00-Mon 06:00") == [Span { start: 6960, length: 58 * 60 }]
+  expect reworded("Sat 00:00-Sun 24:00") == "Sat 00:00-Mon 00:00"
+}
+
+test "case and spacing don't matter" {
+  expect reworded(" sat  2:00 - 4:00 ;SUN 01:00-mon 01:00")
+    == "Sat 02:00-Sat 04:00; Sun 01:00-Mon 01:00"
+  expect parse(" Never ").is_empty() and parse("All week") == [whole_week]
+}
+
+test "hours in the wrong shape are refused" {
+  expect parse(each("", "Sat", "Sat 02:00", "Sat 02:00-", "Sat 02:00-04:00;")) fails :bad_shape
+  expect parse("Sat 02:00-04:00 Sun 02:00-04:00") fails :bad_shape
+}
+
+test "an unknown day is refused" {
+  expect parse(each("Caturday 02:00-04:00", "Mon- 02:00-04:00", "Mon 02:00-X 04:00")) fails :bad_day
+}
+
+test "a time that no clock shows is refused" {
+  expect parse(
+    "Sat 02:00-{each("24:01", "25:00", "03:60", "3", "3:5", ":30", "+3:00", "003:00")}"
+  ) fails :bad_time
+}
+
+test "hours that could mean two things are refused" {
+  expect parse("Sat 02:00-02:00") fails :ends_at_start
+  expect parse("Sat 02:00-Sat 02:00") fails :ends_at_start
+  expect parse("Sat 24:00-02:00") fails :starts_at_24
+  expect parse("Mon-Fri 02:00-Sat 02:00") fails :end_day_of_many
+}
+
+test "a span reads back as it was written" (span: Span) {
+  expected = if span.length == minutes_per_week { whole_week } else { span }
+  expect parse(format_span(span)) == [expected]
+}
+
+test "no text causes a panic" (text: Text) {
+  _ = parse(text) catch _ { return }
+}
+
+test "a length is in hours and minutes" {
+  expect [45, 120, 150, 10_080].map(length => format_length(length))
+    == ["45m", "2h", "2h 30m", "168h"]
+}
