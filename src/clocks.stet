@@ -1,0 +1,46 @@
+// A time zone's clock as it's set at one moment, and how long it stays that way.
+import zone { Zone }
+import ./hours
+import ./week { Minute }
+
+// Minutes ahead of UTC. This is the range that lib/zone allows.
+type Offset = Int where -10_199 <= it <= 10_199
+
+pub data ZoneClock { name: Text, offset: Offset, next_change: Moment? = none }
+
+// Some zones were once a fraction of a minute from UTC, and rounding could move a window onto a
+// minute that isn't allowed.
+pub data FractionalOffset { name: Text }
+
+FractionalOffset is Shown {
+  fn text(self) -> LogLine {
+    "on that date, {@name} isn't a whole number of minutes from UTC"
+  }
+}
+
+pub fn ZoneClock.at(moment: Moment, name: Str, rules: Zone) -> ZoneClock {
+  seconds = rules.offset_at(moment).seconds
+  if seconds % 60 != 0 { fail FractionalOffset { name } }
+
+  // A change of the abbreviation alone doesn't move the clock.
+  var next_change = rules.next_change(moment)
+  while next_change is some(change) and rules.offset_at(change).seconds == seconds {
+    next_change = rules.next_change(change)
+  }
+
+  ZoneClock { name, offset: seconds / 60, next_change }
+}
+
+// How far around the week this clock is ahead of `other`.
+pub fn ZoneClock.ahead_of(self, other: ZoneClock) -> Minute { week.wrap(@offset - other.offset) }
+
+// As in "Asia/Kolkata, UTC+05:30".
+pub fn ZoneClock.label(self) -> Text {
+  if @name == "UTC" { return "UTC" }
+  "{@name}, UTC{if @offset < 0 { "-" } else { "+" }}{hours.format_time(@offset.abs())}"
+}
+
+// The date and time that this clock shows at `moment`, if it hasn't been changed by then.
+pub fn ZoneClock.format(self, moment: Moment) -> Text {
+  zone.format("%a %F %H:%M", moment + 1m * @offset)
+}
