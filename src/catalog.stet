@@ -1,0 +1,96 @@
+// The systems that an operator can choose from, as read from a CSV file.
+import csv
+import idmap { Id, IdMap }
+import tzdata
+import unicode
+import extra/fuzzy
+import ./clocks { ZoneClock }
+import ./hours
+import ./week { Span }
+
+// `hours` are the allowed maintenance hours, as read on the system's own clock.
+pub data System { name: Text, clock: ZoneClock, hours: List<Span> }
+
+// `names` repeats the systems' names in order, since that's the form that extra/fuzzy searches.
+pub type Catalog { pub readonly systems: IdMap<System>, names: List<Text> }
+  claim @names.size == @systems.size()
+
+pub type Problem =
+  | missing_column(Text)
+  | no_systems
+  | bad_name
+  | repeated_name(first_line: Size)
+  | unknown_zone(Text)
+  | bad_hours(hours.Problem)
+
+pub data Invalid { line: Size, problem: Problem }
+
+Invalid is Shown {
+  fn text(self) -> LogLine {
+    reason: LogLine = match @problem {
+      :missing_column(column) => "there's no column called {column}"
+      :no_systems => "there are no systems below the header"
+      :bad_name => "a name can't be blank or have control characters"
+      :repeated_name(first_line) => "line {first_line} already has that name"
+      :unknown_zone(name) => "{name} isn't a time zone, such as Europe/Berlin or UTC"
+      :bad_hours(problem) => problem.message
+    }
+
+    "line {@line}: {reason}"
+  }
+}
+
+const columns: [Str; 3] = ["name", "zone", "hours"]
+
+// Each system gets its zone's clock as that is set at `moment`. One bad row refuses the whole file.
+pub fn Catalog.parse(text: Str, moment: Moment) -> Catalog {
+  var rows = csv.named_reader(text, ',')
+  rows.rename_columns(column => column.trim().lower_ascii())
+  for column in columns {
+    if not rows.names.has(column) { fail Invalid { line: 1, problem: :missing_column(column) } }
+  }
+
+  var systems = IdMap.new<System>(), lines_by_name = Map<Text, Size>()
+  var clocks_by_zone = Map<Text, ZoneClock>()
+  while rows.next() {
+    line = rows.line
+    system = parse_system(rows, moment, edit clocks_by_zone) catch Problem(problem) {
+      fail Invalid { line, problem }
+    }
+
+    first_line = lines_by_name.get_or_insert(unicode.name_key(system.name), line)
+    if first_line != line { fail Invalid { line, problem: :repeated_name(first_line) } }
+    _ = systems.add(system)
+  }
+
+  if systems.size() == 0 { fail Invalid { line: 1, problem: :no_systems } }
+  Catalog { names: systems.values.map(system => system.name), systems }
+}
+
+// Loading a zone is slow, so `clocks_by_zone` keeps those that earlier rows named.
+fn parse_system(
+  row: csv.Reader,
+  moment: Moment,
+  edit clocks_by_zone: Map<Text, ZoneClock>,
+) -> System {
+  name = cell(row, "name")
+  if name.is_empty() or name.chars.any(char => char.is_unsafe_to_print()) { fail Problem.bad_name }
+
+  zone_name = cell(row, "zone")
+  if not clocks_by_zone.has(zone_name) {
+    rules = tzdata.load(zone_name) else fail Problem.unknown_zone(zone_name)
+    clocks_by_zone[zone_name] = ZoneClock.at(moment, zone_name, rules)
+  }
+
+  spans = hours.parse(cell(row, "hours")) catch problem { fail Problem.bad_hours(problem) }
+  System { name, clock: clocks_by_zone[zone_name], hours: spans }
+}
+
+fn cell(row: csv.Reader, column: Str) -> Text {
+  unicode.trim(row.get(column) else panic("the header has every column"))
+}
+
+// Returns the systems whose names have the typed letters in order, with the best match first.
+pub fn Catalog.search(self, typed: Str) -> List<Id<System>> {
+  fuzzy.query(typed).best_match_indexes(@names, @names.size).map(at => @systems.id_at(at))
+}

@@ -1,0 +1,60 @@
+import ./samples { summer, winter }
+
+fn parse_rows(rows: Str) -> Catalog { Catalog.parse("name,zone,hours\n{rows}", winter()) }
+
+fn found(typed: Str) -> List<Text> {
+  catalog =
+    parse_rows("mail-db,UTC,never\nbilling-db,UTC,never\nbuild-farm,UTC,never\ndb,UTC,never")
+  catalog.search(typed).map(id => catalog.systems.at(id).name)
+}
+
+test "a row is a system, with its zone's clock at that moment" {
+  catalog = Catalog.parse("name,zone,hours\nmail,Europe/Berlin,Tue 00:00-01:00\n", summer())
+  [mail] = catalog.systems.values else panic("there's one row")
+  expect mail.name == "mail" and mail.clock.offset == 120
+  expect mail.hours == [Span { start: 1440, length: 60 }]
+}
+
+test "a spreadsheet's file is read, with its columns in any order" {
+  text = "\u{feff}Hours, Owner, Name, Zone\r\nnever,Ann,\"mail, old\", Asia/Tokyo\r\n\r\n"
+  expect Catalog.parse(text, winter()).names == ["mail, old"]
+}
+
+test "a file needs its columns and a system" {
+  expect Catalog.parse("", winter()) fails Invalid { problem: :missing_column("name"), .. }
+  expect Catalog.parse("name,hours\na,never", winter()) fails Invalid {
+    problem: :missing_column("zone"),
+    ..,
+  }
+
+  expect parse_rows("") fails Invalid { problem: :no_systems, .. }
+}
+
+test "a bad row is refused, with its line" {
+  expect parse_rows("a,UTC,never\n\nb,Mars/Base,never") fails Invalid {
+    line: 4,
+    problem: :unknown_zone("Mars/Base"),
+  }
+
+  expect parse_rows("a,UTC,") fails Invalid { line: 2, problem: :bad_hours(:bad_shape) }
+  expect parse_rows("{each(" ", "a\x1b[2J", "\"a\nb\"")},UTC,never") fails Invalid {
+    line: 2,
+    problem: :bad_name,
+  }
+
+  expect parse_rows("a,UTC") fails csv.ParseError { line: 2, .. }
+}
+
+test "two names can't differ only in case" {
+  expect parse_rows("mail,UTC,never\nMail ,UTC,never") fails Invalid {
+    line: 3,
+    problem: :repeated_name(2),
+  }
+}
+
+test "a search ranks the names that have the letters in order" {
+  expect found("bdb") == ["billing-db"]
+  expect found("db") == ["db", "mail-db", "billing-db"]
+  expect found("") == ["mail-db", "billing-db", "build-farm", "db"]
+  expect found("zz").is_empty()
+}
