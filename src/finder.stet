@@ -1,0 +1,120 @@
+// The operator's set of systems, and the windows that they share.
+import idmap { Id, IdMap }
+import ./catalog { Catalog, System }
+import ./clocks { ZoneClock }
+import ./runs { are_apart }
+import ./schedule { Schedule }
+import ./week { Minute, Span, minutes_per_week, whole_week }
+
+pub type Finder {
+  // The screen copies its state at every key, so the catalog is shared.
+  pub readonly catalog: Frozen<Catalog>,
+  // The operator's clock, on which `windows` are read.
+  pub readonly clock: ZoneClock,
+  // The set, in the order in which it was added to.
+  pub readonly chosen: List<Id<System>> = [],
+  pub readonly windows: List<Span> = [],
+}
+  // Every system in the set is in the catalog, and is in the set once.
+  claim every id in @chosen {
+    @catalog.systems.has(id) and @chosen.count(each => each == id) == 1
+  }
+  // The windows have every minute that is shared, and no other.
+  claim every minute in 0..minutes_per_week {
+    (any window in @windows { window.covers(minute) })
+      == is_shared(@catalog.systems, @chosen, @clock, minute)
+  }
+  // No window touches or overlaps another, even across Sunday midnight.
+  claim every later in 0..@windows.size {
+    every earlier in 0..later { are_apart(@windows[earlier], @windows[later]) }
+  }
+
+// Whether the system's recorded hours allow the moment at which `clock` shows `minute`.
+spec fn is_allowed(system: System, clock: ZoneClock, minute: Int) -> Bool {
+  utc = minute - clock.offset
+  any span in system.hours {
+    span.covers((utc + system.clock.offset).floor_mod(minutes_per_week))
+  }
+}
+
+spec fn is_shared(
+  systems: IdMap<System>,
+  chosen: [Id<System>],
+  clock: ZoneClock,
+  minute: Int,
+) -> Bool {
+  chosen.size > 0 and every id in chosen {
+    systems.has(id) and is_allowed(systems.at(id), clock, minute)
+  }
+}
+
+pub fn Finder.new(take catalog: Catalog, take clock: ZoneClock) -> Finder {
+  Finder { catalog: Frozen.of(catalog), clock }
+}
+
+// Returns the system at this position in the set.
+pub fn Finder.member(self, position: Size) -> read System {
+  require position < @chosen.size
+
+  @catalog.systems.at(@chosen[position])
+}
+
+// Adding a system that's already in the set changes nothing.
+pub fn Finder.add(edit self, id: Id<System>) {
+  require @catalog.systems.has(id)
+  claim @chosen == if (old @chosen).has(id) { old @chosen } else { old @chosen + [id] }
+
+  @chosen.push_unique(id)
+  @windows = shared_windows(@catalog.systems, @chosen, @clock)
+}
+
+pub fn Finder.remove(edit self, position: Size) {
+  require position < @chosen.size
+  claim @chosen == (old @chosen)[..position] + (old @chosen)[position + 1..]
+
+  // Removing a system never takes a minute away from those that are left.
+  claim @chosen.is_empty() or every minute in 0..minutes_per_week {
+    if any window in old @windows { window.covers(minute) } {
+      any window in @windows { window.covers(minute) }
+    }
+  }
+
+  _ = @chosen.remove(position)
+  @windows = shared_windows(@catalog.systems, @chosen, @clock)
+}
+
+// Returns a system's allowed hours, as read on another clock.
+pub fn hours_on(clock: ZoneClock, system: System) -> Schedule {
+  claim every minute in 0..minutes_per_week {
+    result.allows(minute) == is_allowed(system, clock, minute)
+  }
+
+  claim result.total_minutes() == Schedule.of(system.hours).total_minutes()
+
+  Schedule.of(system.hours).shifted(clock.ahead_of(system.clock))
+}
+
+fn shared_windows(systems: IdMap<System>, chosen: [Id<System>], clock: ZoneClock) -> List<Span> {
+  proved require every id in chosen { systems.has(id) }
+  claim every minute in 0..minutes_per_week {
+    (any window in result { window.covers(minute) }) == is_shared(systems, chosen, clock, minute)
+  }
+
+  claim every later in 0..result.size {
+    every earlier in 0..later { are_apart(result[earlier], result[later]) }
+  }
+
+  if chosen.is_empty() { return [] }
+
+  var common = Schedule.of([whole_week])
+  for done, id in chosen {
+    invariant every minute in 0..minutes_per_week {
+      common.allows(minute)
+        == every each in chosen[..done] { is_allowed(systems.at(each), clock, minute) }
+    }
+
+    common = common.intersection(hours_on(clock, systems.at(id)))
+  }
+
+  runs.find(common)
+}

@@ -1,0 +1,106 @@
+import tzdata
+import ./hours
+import ./samples { summer, winter }
+
+// Returns a finder whose set has every one of these rows.
+fn finder_with(rows: [Str], zone_name: Str = "UTC", moment: Moment = winter()) -> Finder {
+  catalog = Catalog.parse("name,zone,hours\n{rows.join("\n")}", moment)
+  rules = tzdata.load(zone_name) else panic("{zone_name} isn't a zone")
+  var finder = Finder.new(catalog, ZoneClock.at(moment, zone_name, rules))
+  for id in catalog.systems.ids() { finder.add(id) }
+  finder
+}
+
+fn Finder.window_texts(self) -> List<Text> { @windows.map(window => hours.format_span(window)) }
+
+const tokyo = "tokyo,Asia/Tokyo,Mon 06:00-12:00"
+const new_york = "new-york,America/New_York,Sun 17:00-21:00"
+
+test "hours on different days meet in one window across Sunday midnight" {
+  expect finder_with([tokyo, new_york]).window_texts() == ["Sun 22:00-Mon 02:00"]
+  expect finder_with([tokyo, new_york], "Asia/Kolkata").window_texts() == ["Mon 03:30-Mon 07:30"]
+}
+
+test "daylight saving moves the window" {
+  expect finder_with([tokyo, new_york], "UTC", summer()).window_texts() == ["Sun 21:00-Mon 01:00"]
+}
+
+test "hours that only touch share nothing" {
+  expect finder_with(["a,UTC,Sun 22:00-24:00", "b,UTC,Mon 00:00-02:00"]).windows.is_empty()
+}
+
+test "removing a system widens the windows, and an empty set has none" {
+  var finder = finder_with([tokyo, new_york])
+  finder.remove(1)
+  expect finder.window_texts() == ["Sun 21:00-Mon 03:00"]
+  finder.remove(0)
+  expect finder.windows.is_empty()
+}
+
+test "a system is added only once" {
+  var finder = finder_with([tokyo])
+  finder.add(finder.chosen[0])
+  expect finder.chosen.size == 1
+}
+
+table Place  | zone_name: Str       | winter_offset: Int {
+  london     | "Europe/London"      | 0
+  st_johns   | "America/St_Johns"   | -210
+  kathmandu  | "Asia/Kathmandu"     | 345
+  kiritimati | "Pacific/Kiritimati" | 840
+  pago_pago  | "Pacific/Pago_Pago"  | -660
+}
+
+data Sample { place: Place, spans: [Span; 2] }
+
+// A slow model, which counts the systems that allow each minute, and then walks around the week.
+fn model_windows(samples: [Sample], operator: Place) -> List<Span> {
+  var votes = List.filled(10_080, 0)
+  for sample in samples {
+    var allowed = Set<Int>()
+    for span in sample.spans {
+      for local in span.start..span.start + span.length {
+        allowed.add((local - sample.place.winter_offset + operator.winter_offset + 20_160) % 10_080)
+      }
+    }
+
+    for minute in allowed { votes[minute] += 1 }
+  }
+
+  gap = votes.find_where(count => count < samples.size) else return [whole_week]
+  var found = List<Span>(), length = 0
+  for minute in gap + 1..=gap + 10_080 {
+    if votes[minute % 10_080] == samples.size {
+      length += 1
+    } else if length > 0 {
+      found.push(Span { start: (minute - length) % 10_080, length })
+      length = 0
+    }
+  }
+
+  found.sorted_by(span => span.start)
+}
+
+test "the windows agree with a slow model, from a catalog's text" (
+  samples: [Sample; 3],
+  operator: Place,
+) {
+  var rows = List<Text>()
+  for at, sample in samples {
+    // "all week" can't be one of several entries.
+    is_always = sample.spans.any(span => span.length == minutes_per_week)
+    text = if is_always {
+      "all week"
+    } else {
+      sample.spans.map(span => hours.format_span(span)).join(";")
+    }
+
+    rows.push("system {at},{sample.place.zone_name},{text}")
+  }
+
+  var finder = finder_with(rows.map(row => row[..]), operator.zone_name)
+  for removed in 0..3 {
+    expect finder.windows == model_windows(samples[removed..], operator)
+    finder.remove(0)
+  }
+}
