@@ -6,3 +6,12 @@ pub fn moment(text: Str) -> Moment { time.parse(text) else panic("{text} isn't a
 pub fn winter() -> Moment { moment("2027-01-07T12:00:00Z") }
 
 pub fn summer() -> Moment { moment("2027-07-07T12:00:00Z") }
+
+pub const catalog_text = """
+  name,zone,hours
+  auth-gateway,America/New_York,Sun 17:00-21:00; Wed 15:00-17:00
+  billing-db,Europe/Berlin,Sat 22:00-Mon 04:00; Mon-Fri 21:00-23:30
+  billing-web,Europe/London,daily 20:00-05:00
+  order-queue,Asia/Tokyo,Mon 06:00-12:00; Thu 04:00-07:00
+  payroll,America/Chicago,Sat 08:00-14:00
+  """
