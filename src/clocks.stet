@@ -6,7 +6,7 @@ import ./week { Minute }
 // Minutes ahead of UTC. This is the range that lib/zone allows.
 type Offset = Int where -10_199 <= it <= 10_199
 
-pub data ZoneClock { name: Text, offset: Offset, next_change: Moment? = none }
+pub data ZoneClock { name: Text, offset: Offset, read_at: Moment, next_change: Moment? = none }
 
 // Some zones were once a fraction of a minute from UTC, and rounding could move a window onto a
 // minute that isn't allowed.
@@ -28,7 +28,7 @@ pub fn ZoneClock.at(moment: Moment, name: Str, rules: Zone) -> ZoneClock {
     next_change = rules.next_change(change)
   }
 
-  ZoneClock { name, offset: seconds / 60, next_change }
+  ZoneClock { name, offset: seconds / 60, read_at: moment, next_change }
 }
 
 // How far around the week this clock is ahead of `other`.
@@ -42,5 +42,5 @@ pub fn ZoneClock.label(self) -> Text {
 
 // The date and time that this clock shows at `moment`, if it hasn't been changed by then.
 pub fn ZoneClock.format(self, moment: Moment) -> Text {
-  zone.format("%a %F %H:%M", moment + 1m * @offset)
+  zone.format("%F %H:%M", moment + 1m * @offset)
 }

@@ -16,7 +16,7 @@ test "the offset is the one at that moment" {
 test "a clock knows when it next changes" {
   new_york = clock("America/New_York", winter())
   change = moment("2027-03-14T07:00:00Z")
-  expect new_york.next_change == change and new_york.format(change) == "Sun 2027-03-14 02:00"
+  expect new_york.next_change == change and new_york.format(change) == "2027-03-14 02:00"
   expect clock("America/New_York", change).next_change == moment("2027-11-07T06:00:00Z")
   expect clock("Asia/Tokyo", winter()).next_change is none
 }

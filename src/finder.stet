@@ -83,6 +83,13 @@ pub fn Finder.remove(edit self, position: Size) {
   @windows = shared_windows(@catalog.systems, @chosen, @clock)
 }
 
+// The windows hold only until one of the clocks that they were worked out from is changed. Returns
+// when that first happens, and the name of its zone.
+pub fn Finder.next_clock_change(self) -> (Moment, Text)? {
+  in_use = [@clock] + @chosen.map(id => @catalog.systems.at(id).clock)
+  in_use.filter_map(clock => (try clock.next_change, clock.name)).min_by(((moment, _)) => moment)
+}
+
 // Returns a system's allowed hours, as read on another clock.
 pub fn hours_on(clock: ZoneClock, system: System) -> Schedule {
   claim every minute in 0..minutes_per_week {

@@ -43,6 +43,32 @@ test "a system is added only once" {
   expect finder.chosen.size == 1
 }
 
+test "the windows hold until the first change of a system's clock or the operator's" {
+  in_new_york = samples.moment("2027-03-14T07:00:00Z")
+  in_berlin = samples.moment("2027-03-28T01:00:00Z")
+  expect finder_with([tokyo]).next_clock_change() is none
+  expect finder_with([tokyo], "Europe/Berlin").next_clock_change() == (in_berlin, "Europe/Berlin")
+  expect finder_with([tokyo, new_york], "Europe/Berlin").next_clock_change()
+    == (in_new_york, "America/New_York")
+}
+
+// This asks the zones' own rules about real moments, so it shares no arithmetic with the finder.
+test "the last week before a clock change still has just the shared minutes" {
+  start = samples.moment("2027-03-07T07:00:00Z")
+  finder = finder_with([tokyo, new_york], "Europe/Berlin")
+  [japan, america, germany] = ["Asia/Tokyo", "America/New_York", "Europe/Berlin"].filter_map(
+    name => tzdata.load(name)
+  ) else panic("those are zones")
+  for step in 0..minutes_per_week {
+    now = start + 1m * step
+    is_allowed_now = "1 06:00" <= japan.format("%u %R", now) < "1 12:00"
+      and "7 17:00" <= america.format("%u %R", now) < "7 21:00"
+    wall = germany.to_local(now)
+    minute = (wall.date.weekday() - 1) * 1440 + wall.time.hour * 60 + wall.time.minute
+    expect finder.windows.any(window => window.covers(minute)) == is_allowed_now
+  }
+}
+
 table Place  | zone_name: Str       | winter_offset: Int {
   london     | "Europe/London"      | 0
   st_johns   | "America/St_Johns"   | -210
@@ -54,9 +80,9 @@ table Place  | zone_name: Str       | winter_offset: Int {
 data Sample { place: Place, spans: [Span; 2] }
 
 // A slow model, which counts the systems that allow each minute, and then walks around the week.
-fn model_windows(samples: [Sample], operator: Place) -> List<Span> {
+fn model_windows(systems: [Sample], operator: Place) -> List<Span> {
   var votes = List.filled(10_080, 0)
-  for sample in samples {
+  for sample in systems {
     var allowed = Set<Int>()
     for span in sample.spans {
       for local in span.start..span.start + span.length {
@@ -67,10 +93,10 @@ fn model_windows(samples: [Sample], operator: Place) -> List<Span> {
     for minute in allowed { votes[minute] += 1 }
   }
 
-  gap = votes.find_where(count => count < samples.size) else return [whole_week]
+  gap = votes.find_where(count => count < systems.size) else return [whole_week]
   var found = List<Span>(), length = 0
   for minute in gap + 1..=gap + 10_080 {
-    if votes[minute % 10_080] == samples.size {
+    if votes[minute % 10_080] == systems.size {
       length += 1
     } else if length > 0 {
       found.push(Span { start: (minute - length) % 10_080, length })
@@ -82,11 +108,11 @@ fn model_windows(samples: [Sample], operator: Place) -> List<Span> {
 }
 
 test "the windows agree with a slow model, from a catalog's text" (
-  samples: [Sample; 3],
+  systems: [Sample; 3],
   operator: Place,
 ) {
   var rows = List<Text>()
-  for at, sample in samples {
+  for at, sample in systems {
     // "all week" can't be one of several entries.
     is_always = sample.spans.any(span => span.length == minutes_per_week)
     text = if is_always {
@@ -100,7 +126,7 @@ test "the windows agree with a slow model, from a catalog's text" (
 
   var finder = finder_with(rows.map(row => row[..]), operator.zone_name)
   for removed in 0..3 {
-    expect finder.windows == model_windows(samples[removed..], operator)
+    expect finder.windows == model_windows(systems[removed..], operator)
     finder.remove(0)
   }
 }

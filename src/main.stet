@@ -14,6 +14,7 @@ import ./app { App }
 import ./catalog { Catalog }
 import ./clocks { ZoneClock }
 import ./finder { Finder }
+import ./styles
 import ./view
 
 // Finds the weekly maintenance windows that a set of systems share.
@@ -60,7 +61,7 @@ fn load(options: Options) -> Finder {
 // Takes over the terminal, runs the view until it ends, and then puts the terminal back.
 fn run_on_screen(edit app: App) -> ui.Ending {
   // With the mouse off, the terminal's own selection works.
-  options = ui.Options { uses_mouse: false }
+  options = ui.Options { theme: styles.theme, uses_mouse: false }
   (ending, received) = terminal.full_screen(time_to_stop, screen => with ScreenIo = screen.io() {
     ui.run(edit app, options, (edit draft, edit provider) => with ui.View = edit provider {
       view.show(edit draft)

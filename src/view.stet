@@ -1,22 +1,23 @@
 // What the screen shows, and what each key does.
 import extra/fuzzy
 import extra/term_ui as ui
-import extra/tui { Style }
+import extra/tui
 import ./app { App }
 import ./hours
+import ./report
 import ./runs
-
-const matched_style = Style { color: :cyan, bold: true, underline: true }
-const longest_style = Style { color: :yellow, bold: true }
+import ./styles
+import ./week_view
 
 // This runs again after every key, so change the state only inside a handler.
 pub fn show(edit app: App) {
-  week_panel(edit app)
+  week_view.show(edit app)
   ui.row(height: :percent(40), () => {
     search_panel(edit app)
     windows_panel(edit app)
   })
 
+  validity_line(app)
   ui.key_help()
 
   ui.autofocus("search")
@@ -31,48 +32,45 @@ pub fn show(edit app: App) {
   })
 }
 
-fn hint(text: Str) { ui.text(text, style: ui.theme().muted) }
+fn hint(text: Str) { ui.text(text, style: styles.muted) }
 
-fn week_panel(edit app: App) {
-  ui.panel("Week in {app.finder.clock.label()}", height: :fill, () => {
-    if app.finder.chosen.is_empty() { return hint("The set is empty.") }
-
-    app.selected_member = ui.list("set", app.finder.chosen.size, app.selected_member, position => {
-      ui.label(app.finder.member(position).name)
-    })
-
-    if ui.is_pressed(:delete, help: "remove") or ui.is_pressed(:backspace) { app.remove_selected() }
-  })
+// Within a week of a clock change, a window may not come around again before it moves.
+fn validity_line(app: App) {
+  is_near = app.finder.next_clock_change() is some((change, _))
+    and change - app.finder.clock.read_at <= 7 * 24h
+  ui.text(report.validity(app.finder), style: if is_near { styles.warning } else { styles.muted })
 }
 
 fn search_panel(edit app: App) {
   ui.panel("Add a system", width: :fill, height: :fill, () => {
-    is_entered =
-      ui.text_input("search", edit app.typed, placeholder: "Type part of a name, then Enter")
-    if ui.has_changed("typed", app.typed) { app.search() }
-    if is_entered { app.add_selected() }
+    if ui.text_input("search", edit app.typed, placeholder: "Type part of a name, then Enter") {
+      app.add_selected()
+    }
+
     if not app.typed.is_empty() and ui.is_pressed(:escape, help: "clear") { app.typed.clear() }
+    if ui.has_changed("typed", app.typed) { app.search() }
+    match_list(edit app)
+  })
+}
 
-    if app.matches.is_empty() { return hint("No system outside the set matches.") }
+fn match_list(edit app: App) {
+  if app.matches.is_empty() { return hint("No system outside the set matches.") }
 
-    query = fuzzy.query(app.typed)
-    app.selected_match = ui.list(
-      "matches",
-      app.matches.size,
-      app.selected_match,
-      takes_focus: false,
-      row => {
-        name = app.finder.catalog.systems.at(app.matches[row]).name
-        ui.styled_text(highlight(name, query), wraps: false)
-      },
-    )
+  query = fuzzy.query(app.typed)
+  has_focus = ui.has_focus("search")
+  count = app.matches.size
+  app.selected_match = ui.list("matches", count, app.selected_match, takes_focus: false, row => {
+    name = app.finder.catalog.systems.at(app.matches[row]).name
+    ui.column(style: styles.list_row(row == app.selected_match, has_focus), () => {
+      ui.styled_text(highlight(name, query), wraps: false)
+    })
   })
 }
 
 fn highlight(name: Str, query: fuzzy.Query) -> List<tui.Run> {
   // A character takes the style of its first byte.
-  ranges = query.match_offsets(name)
-    .map(start => tui.StyledRange { start, end: start + 1, style: matched_style })
+  offsets = query.match_offsets(name)
+  ranges = offsets.map(start => tui.StyledRange { start, end: start + 1, style: styles.matched })
   tui.styled_runs(name, ranges)
 }
 
@@ -82,15 +80,14 @@ fn windows_panel(edit app: App) {
     longest = runs.find_longest(app.finder.windows)
       else return hint("No minute is allowed by every system. Tab to the set, and remove one.")
 
+    has_focus = ui.has_focus("windows")
     app.selected_window = ui.list("windows", app.finder.windows.size, app.selected_window, row => {
-      window = app.finder.windows[row]
-      text =
-        "{hours.format_span(window).pad_end(19)} {hours.format_length(window.length).pad_start(8)}"
-      if row == longest {
-        ui.label("{text}  longest", style: longest_style)
-      } else {
-        ui.label(text)
-      }
+      ui.row(gap: 1, style: styles.list_row(row == app.selected_window, has_focus), () => {
+        window = app.finder.windows[row]
+        ui.label(hours.format_span(window), width: :fixed(19))
+        ui.label(hours.format_length(window.length), align: :right, width: :fixed(8))
+        if row == longest { ui.label(" longest", style: styles.longest) }
+      })
     })
   })
 }

@@ -12,9 +12,10 @@ const escape = "\x1b"
 
 type Operator { app: App, session: ui.Session }
 
-fn Operator.new(size: (Int, Int) = (80, 24)) -> Operator {
-  finder = Finder.new(Catalog.parse(catalog_text, winter()), ZoneClock { name: "UTC", offset: 0 })
-  Operator { app: App.new(finder), session: ui.Session.new(size) }
+fn Operator.new(size: (Int, Int) = (80, 24), now: Moment = winter()) -> Operator {
+  utc = ZoneClock { name: "UTC", offset: 0, read_at: now }
+  finder = Finder.new(Catalog.parse(catalog_text, now), utc)
+  Operator { app: App.new(finder), session: ui.Session.new(size, styles.theme) }
 }
 
 fn Operator.press(edit self, keys: Str) -> tui.Frame {
@@ -37,7 +38,7 @@ fn set_after(keys: Str) -> List<Text> {
   operator.set()
 }
 
-fn text_in_style(frame: tui.Frame, has_style: fn(Style) -> Bool) -> Text {
+fn text_in_style(frame: tui.Frame, has_style: fn(tui.Style) -> Bool) -> Text {
   frame.runs()
     .flat_map(row => row.filter(run => has_style(run.style)))
     .map(run => run.text)
@@ -74,6 +75,34 @@ test "the windows are listed, and the longest is selected" {
   expect ui.highlighted_text(frame).trim() == "Sun 22:00-Mon 02:00       4h  longest"
 }
 
+// Returns the cells of the strip that has this title.
+fn strip_of(frame: tui.Frame, title: Str) -> Text {
+  screen = frame.text()
+  line = screen.lines().first_where(line => line.starts_with("│{title} ")) else panic("no {title}")
+  line.trim_prefix("│{title}").trim_suffix("│").trim()
+}
+
+test "the strips show the shared, longest and selected windows, and each system's hours" {
+  frame = screen_after("auth\roq\r\t{up}")
+  expect frame.text().contains("Mon     Tue     Wed     Thu     Fri     Sat     Sun")
+  expect strip_of(frame, "Shared") == "▒·······┊·······┊·····▒▒┊·······┊·······┊·······┊······▒"
+  expect strip_of(frame, "Longest") == "▒·······┊·······┊·······┊·······┊·······┊·······┊······▒"
+  expect strip_of(frame, "Selected") == "┊·······┊·······┊·····▒▒┊·······┊·······┊·······┊·······"
+  expect strip_of(frame, "order-queue")
+    == "█·······┊·······┊·····▒▒┊·······┊·······┊·······┊······█"
+}
+
+test "a wider screen has finer strips" {
+  var operator = Operator.new((200, 24))
+  frame = operator.press("auth\roq\r")
+  expect frame.text().contains("█ = 1h") and strip_of(frame, "Longest").starts_with("██·")
+  expect strip_of(frame, "Longest").ends_with("·██")
+}
+
+test "the selected system's name is in reverse, but not its strip" {
+  expect ui.highlighted_text(screen_after("auth\roq\r{shift_tab}")).trim() == "order-queue"
+}
+
 test "removing a system widens the windows" {
   var operator = Operator.new()
   expect operator.press("auth\roq\rpay\r").text().contains("No minute is allowed")
@@ -86,6 +115,19 @@ test "a name can be typed wherever the focus is, and a removed system can come b
   expect set_after("auth\r\tqueue\r") == ["auth-gateway", "order-queue"]
   expect set_after("auth\roq\r{shift_tab}{delete}oq\r") == ["auth-gateway", "order-queue"]
   expect set_after("auth\r{shift_tab}{delete}{delete}Pay{escape}").is_empty()
+}
+
+test "the screen says how long the windows hold, and warns in their last week" {
+  expect screen_after("oq\r")
+    .text()
+    .contains("Valid from 2027-01-07 12:00 (no clock change is due)")
+  frame = screen_after("auth\r")
+  expect frame.text()
+    .contains("Valid 2027-01-07 12:00 to 2027-03-14 07:00 (clocks change: America/New_York)")
+  expect text_in_style(frame, style => style.color is :red).is_empty()
+
+  var operator = Operator.new(now: samples.moment("2027-03-10T00:00:00Z"))
+  expect text_in_style(operator.press("auth\r"), style => style.color is :red).starts_with("Valid")
 }
 
 test "any keys, at any size, leave each selection in its list" (

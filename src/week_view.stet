@@ -1,0 +1,114 @@
+// The panel that shows the week as strips: the shared windows, and below them each system in the
+// set.
+import extra/term_ui as ui
+import extra/tui { Style }
+import ./app { App }
+import ./finder
+import ./hours
+import ./runs
+import ./schedule { Schedule }
+import ./strip { CellMinutes }
+import ./styles
+import ./week { Span, minutes_per_day, minutes_per_week }
+
+const min_title_columns = 16
+const max_title_columns = 40
+
+// Every row has a title and then a strip, so that the strips line up.
+data Layout { title_columns: Size, cell_minutes: CellMinutes }
+
+fn Layout.fitting(width: Size) -> Layout {
+  columns = width - 1  // The last column is for the set's scrollbar.
+  cell_minutes = strip.cell_minutes_for(columns - min_title_columns)
+  spare = columns - minutes_per_week / cell_minutes
+  Layout { title_columns: spare.clamp(0, max_title_columns), cell_minutes }
+}
+
+pub fn show(edit app: App) {
+  ui.panel("Week in {app.finder.clock.label()}", height: :fill, () => ui.with_size((width, _) => {
+    layout = Layout.fitting(width)
+    layout.day_headings()
+    window_strips(app, layout)
+    ui.separator()
+    member_strips(edit app, layout)
+  }))
+}
+
+// The longest window has a row of its own, so that it stands out without color too.
+fn window_strips(app: App, layout: Layout) {
+  windows = app.finder.windows
+  layout.strip_row("Shared", Schedule.of(windows), styles.shared)
+
+  longest = runs.find_longest(windows).map(position => windows[position])
+  layout.strip_row("Longest", schedule_of(longest), styles.longest)
+  layout.strip_row("Selected", schedule_of(windows.get(app.selected_window)), styles.selected)
+}
+
+fn schedule_of(window: Span?) -> Schedule {
+  if window is some(span) { Schedule.of([span]) } else { Schedule.of([]) }
+}
+
+fn member_strips(edit app: App, layout: Layout) {
+  if app.finder.chosen.is_empty() { return ui.label("The set is empty.", style: styles.muted) }
+
+  has_focus = ui.has_focus("set")
+  app.selected_member = ui.list("set", app.finder.chosen.size, app.selected_member, position => {
+    system = app.finder.member(position)
+    title_style = styles.list_row(position == app.selected_member, has_focus)
+    layout.strip_row(
+      system.name,
+      finder.hours_on(app.finder.clock, system),
+      styles.member,
+      title_style,
+    )
+  })
+
+  if ui.is_pressed(:delete, help: "remove") or ui.is_pressed(:backspace) { app.remove_selected() }
+}
+
+fn Layout.day_headings(self) {
+  day_columns = minutes_per_day / @cell_minutes
+  ui.row(() => {
+    ui.label(
+      "█ = {hours.format_length(@cell_minutes)}, ▒ less",
+      style: styles.muted,
+      width: :fixed(@title_columns),
+    )
+    for day in hours.day_names {
+      ui.label(
+        day.first_bytes(day_columns),
+        style: Style { bold: true },
+        width: :fixed(day_columns),
+      )
+    }
+  })
+}
+
+fn Layout.strip_row(
+  self,
+  title: Str,
+  allowed: Schedule,
+  style: Style,
+  title_style: Style = Style {},
+) {
+  ui.row(height: :fixed(1), () => {
+    ui.label(
+      tui.truncate(title, max(@title_columns - 1, 0)),
+      style: title_style,
+      width: :fixed(@title_columns),
+    )
+    ui.canvas((edit frame) => draw_strip(edit frame, allowed, @cell_minutes, style))
+  })
+}
+
+fn draw_strip(edit frame: tui.Frame, allowed: Schedule, cell_minutes: CellMinutes, style: Style) {
+  for cell in 0..minutes_per_week / cell_minutes {
+    first = cell * cell_minutes
+    match strip.fill(allowed, first, cell_minutes) {
+      :full => frame.put(cell, 0, "█", style)
+      :part => frame.put(cell, 0, "▒", style)
+      :empty if first % minutes_per_day == 0 => frame.put(cell, 0, "┊", styles.muted)
+      :empty => frame.put(cell, 0, "·", styles.muted)
+    }
+  }
+}
