@@ -2,6 +2,7 @@
 import idmap { Id }
 import ./catalog { System }
 import ./finder { Finder }
+import ./report
 import ./runs
 
 pub type App {
@@ -13,6 +14,9 @@ pub type App {
   pub selected_match: Size = 0,
   pub selected_member: Size = 0,
   pub selected_window: Size = 0,
+  // The last window that was copied out, or empty if none has been.
+  pub readonly copied: Text = "",
+  pub is_showing_copy: Bool = false,
 }
 
 pub fn App.new(take finder: Finder) -> App {
@@ -42,6 +46,13 @@ pub fn App.remove_selected(edit self) {
   @finder.remove(@selected_member)
   if @selected_member == @finder.chosen.size and @selected_member > 0 { @selected_member -= 1 }
   @after_set_change()
+}
+
+pub fn App.copy_selected(edit self) {
+  require @selected_window < @finder.windows.size
+
+  @copied = report.local_times(@finder, @selected_window)
+  @is_showing_copy = true
 }
 
 fn App.after_set_change(edit self) {

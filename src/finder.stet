@@ -83,6 +83,25 @@ pub fn Finder.remove(edit self, position: Size) {
   @windows = shared_windows(@catalog.systems, @chosen, @clock)
 }
 
+// Returns one of the windows, as read on the clock of the system at this position in the set.
+pub fn Finder.local_window(self, window: Size, position: Size) -> Span {
+  require window < @windows.size and position < @chosen.size
+
+  // It's the same stretch of time.
+  claim result.length == @windows[window].length
+  claim (result.start - @member(position).clock.offset).floor_mod(minutes_per_week)
+    == (@windows[window].start - @clock.offset).floor_mod(minutes_per_week)
+
+  // No team is told to take its system down outside the hours that it recorded.
+  claim every minute in 0..minutes_per_week {
+    if result.covers(minute) {
+      any span in @member(position).hours { span.covers(minute) }
+    }
+  }
+
+  @windows[window].shifted(@member(position).clock.ahead_of(@clock))
+}
+
 // The windows hold only until one of the clocks that they were worked out from is changed. Returns
 // when that first happens, and the name of its zone.
 pub fn Finder.next_clock_change(self) -> (Moment, Text)? {

@@ -80,8 +80,9 @@ fn main() -> u8 {
     return io.report(1, "window-finder: can't use the terminal: {e}")
   }
 
-  match ending {
-    :quit => 0
-    :interrupted => 130  // as a shell reports Ctrl-C
-  }
+  if ending is :interrupted { return 130 }  // as a shell reports Ctrl-C
+
+  // Not every terminal has a clipboard, so the copied window is left in the scrollback too.
+  if not app.copied.is_empty() { Console.print(app.copied.trim_end()) }
+  0
 }

@@ -1,4 +1,5 @@
 // These tests run the real main on a fake terminal. Time is simulated, so waiting takes no time.
+import codec
 import sockets { FakeSignals }
 import system { FakeDisk, FakeEnv, FakeLog, FakeStdin, FakeStdout }
 import unix { FakeTerminal }
@@ -33,6 +34,18 @@ fn has_logged(text: Str) -> Bool { Log.lines.any(line => line.contains(text)) }
 test "Ctrl-Q quits, and the terminal is put back" {
   expect run_with_keys("auth\r") == 0 and Terminal.mode is :normal
   expect Stdout.out.contains("Sun 22:00-Mon 02:00")
+}
+
+test "a copied window goes to the clipboard, and is printed at the end" {
+  expect run_with_keys("auth\r\t\r") == 0
+  text = """
+    Weekly window of 4h: Sun 22:00-Mon 02:00 (local time, UTC+00:00)
+    Valid 2027-01-07 00:00 to 2027-03-14 07:00 (clocks change: America/New_York)
+
+    Sun 17:00-Sun 21:00  auth-gateway  America/New_York, UTC-05:00
+
+    """
+  expect Stdout.out.contains("\x1b]52;c;{codec.base64(text)}") and Stdout.out.ends_with(text)
 }
 
 test "the operator's zone is the machine's" {

@@ -1,5 +1,24 @@
 // Puts what the finder has found into words.
+import unicode
 import ./finder { Finder }
+import ./hours
+
+// Returns the text that's copied out: one window on the operator's clock, and then on each
+// system's.
+pub fn local_times(finder: Finder, window: Size) -> Text {
+  span = finder.windows[window]
+  rows: List<List<Text>> = List.filled_by(finder.chosen.size, position => {
+    system = finder.member(position)
+    [hours.format_span(finder.local_window(window, position)), system.name, system.clock.label()]
+  })
+
+  """
+    Weekly window of {hours.format_length(span.length)}: {hours.format_span(span)} ({finder.clock.label()})
+    {validity(finder)}
+
+    {unicode.format_table(rows, [])}
+    """
+}
 
 // Says from when to when the windows hold, on the operator's clock.
 pub fn validity(finder: Finder) -> Text {

@@ -1,4 +1,5 @@
 // What the screen shows, and what each key does.
+import screen_io { ScreenIo }
 import extra/fuzzy
 import extra/term_ui as ui
 import extra/tui
@@ -18,10 +19,15 @@ pub fn show(edit app: App) {
   })
 
   validity_line(app)
-  ui.key_help()
+  ui.row(gap: 2, () => {
+    // These keys are the widgets' own, so `key_help` doesn't list them.
+    ui.label("tab next panel  ↑↓ choose", style: styles.muted)
+    ui.key_help()
+  })
 
   ui.autofocus("search")
-  if ui.is_pressed(:char('q'), mods: :ctrl, help: "quit") { ui.quit() }
+  quit_key()
+  if app.is_showing_copy { copy_dialog(edit app) }
 
   // No letter is a shortcut, so a name can be typed wherever the focus is.
   ui.on_event(event => {
@@ -30,6 +36,10 @@ pub fn show(edit app: App) {
     ui.focus("search")
     true
   })
+}
+
+fn quit_key() {
+  if ui.is_pressed(:char('q'), mods: :ctrl, help: "quit") { ui.quit() }
 }
 
 fn hint(text: Str) { ui.text(text, style: styles.muted) }
@@ -89,5 +99,24 @@ fn windows_panel(edit app: App) {
         if row == longest { ui.label(" longest", style: styles.longest) }
       })
     })
+
+    if ui.is_pressed(:enter, help: "copy local times") {
+      app.copy_selected()
+      ScreenIo.write(tui.copy_to_clipboard(app.copied))
+    }
+  })
+}
+
+// A terminal doesn't say whether it took the text, so the operator also gets to see it.
+fn copy_dialog(edit app: App) {
+  ui.dialog("copy", "Local times", width: :fill, gap: 1, () => {
+    hint("Sent to the terminal's clipboard. This is also printed when you quit.")
+    ui.text(app.copied.trim_end())
+    if ui.is_pressed(:escape, help: "close") or ui.is_pressed(:enter) {
+      app.is_showing_copy = false
+    }
+
+    quit_key()
+    ui.key_help()
   })
 }

@@ -130,6 +130,28 @@ test "the screen says how long the windows hold, and warns in their last week" {
   expect text_in_style(operator.press("auth\r"), style => style.color is :red).starts_with("Valid")
 }
 
+test "Enter copies the selected window, in each system's local time" {
+  var operator = Operator.new()
+  frame = operator.press("auth\roq\rbdb\r\t{up}\r")
+  expect operator.app.copied == """
+    Weekly window of 2h: Wed 20:00-Wed 22:00 (UTC)
+    Valid 2027-01-07 12:00 to 2027-03-14 07:00 (clocks change: America/New_York)
+
+    Wed 15:00-Wed 17:00  auth-gateway  America/New_York, UTC-05:00
+    Thu 05:00-Thu 07:00  order-queue   Asia/Tokyo, UTC+09:00
+    Wed 21:00-Wed 23:00  billing-db    Europe/Berlin, UTC+01:00
+
+    """
+  expect operator.app.copied.lines().all(line => frame.text().contains(line))
+  expect not operator.press(escape).text().contains("Local times")
+}
+
+test "nothing is copied if nothing is shared" {
+  var operator = Operator.new()
+  _ = operator.press("auth\rpay\r\t\r\t\r")
+  expect operator.app.copied.is_empty()
+}
+
 test "any keys, at any size, leave each selection in its list" (
   choices: List<u8>,
   columns: u8,
