@@ -85,7 +85,7 @@ fn highlight(name: Str, query: fuzzy.Query) -> List<tui.Run> {
 }
 
 fn windows_panel(edit app: App) {
-  ui.panel("Shared windows", width: :fixed(42), height: :fill, () => {
+  ui.panel("Shared windows", width: :fill, height: :fill, () => {
     if app.finder.chosen.is_empty() { return hint("Add a system to see its windows.") }
     longest = runs.find_longest(app.finder.windows)
       else return hint("No minute is allowed by every system. Tab to the set, and remove one.")

@@ -99,6 +99,11 @@ test "a wider screen has finer strips" {
   expect strip_of(frame, "Longest").ends_with("·██")
 }
 
+test "a narrow screen still has room to search" {
+  var operator = Operator.new((50, 24))
+  expect operator.press("bweb").text().contains("billing-web")
+}
+
 test "the selected system's name is in reverse, but not its strip" {
   expect ui.highlighted_text(screen_after("auth\roq\r{shift_tab}")).trim() == "order-queue"
 }
