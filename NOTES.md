@@ -12,3 +12,16 @@
 5. The window that's marked as the longest is the longest.
 6. The local times that I copy out are the window that I chose, and lie within each system's own hours.
 7. Every system in my set is in the catalog, and is in the set only once.
+
+## Other rules
+- An empty set has no windows, and not the whole week.
+- Windows are listed by when they start, from Monday 00:00. If several tie for the longest, the first is marked.
+- Each change to the set selects the longest window.
+- The search leaves out systems that are already in the set. It ignores case unless a capital is typed. With nothing typed, it lists the catalog in order.
+- The line that says until when the windows hold turns red if that's within seven days.
+- The clocks are read once, at the start. The set isn't saved.
+- One bad row refuses the whole catalog, with its line number. So does a catalog with no systems. Other columns are ignored.
+- Names can't be blank, have control characters or differ only in case.
+- A system's hours may overlap, and those minutes count once. Hours that end as they start, such as `Sat 02:00-02:00`, are refused as ambiguous.
+- A date on which any zone in use or in the catalog isn't a whole number of minutes from UTC is refused.
+- The exit code is 2 for a bad option, zone or catalog, 1 if there's no terminal, and 130 after Ctrl-C, which prints nothing.
