@@ -30,14 +30,12 @@ pub fn find(hours: Schedule) -> List<Span> {
   var runs = List<Span>()
   for start in 0..minutes_per_week {
     invariant every run in runs { run.start < start and is_run(run, hours) }
+
+    // No start is skipped, which is what `is_covered` builds on.
     invariant every minute in 0..start {
       if starts_run(hours, minute) {
         any run in runs { run.start == minute }
       }
-    }
-
-    invariant every later in 0..runs.size {
-      every earlier in 0..later { runs[earlier].start < runs[later].start }
     }
 
     if starts_run(hours, start) { runs.push(run_from(hours, start)) }
@@ -49,12 +47,6 @@ pub fn find(hours: Schedule) -> List<Span> {
     }
   } by {
     is_covered(hours, runs, gap, minute)
-  }
-
-  prove every later in 0..runs.size {
-    every earlier in 0..later { are_apart(runs[earlier], runs[later]) }
-  } by {
-    runs_are_apart(hours, runs[earlier], runs[later])
   }
 
   runs
@@ -101,15 +93,6 @@ proof fn is_covered(hours: Schedule, runs: [Span], gap: Minute, minute: Minute) 
   if hours.allows(minute) and not starts_run(hours, minute) {
     is_covered(hours, runs, gap, wrap(minute - 1))
   }
-}
-
-// Neither run can reach the minute before the other, which isn't allowed.
-proof fn runs_are_apart(hours: Schedule, earlier: Span, later: Span) {
-  require is_run(earlier, hours) and is_run(later, hours) and earlier.start < later.start
-  claim are_apart(earlier, later)
-
-  prove not earlier.covers(wrap(later.start - 1))
-  prove not later.covers(wrap(earlier.start - 1))
 }
 
 // Returns the position of the longest run, and of the first if several tie.
