@@ -58,6 +58,31 @@ test "--zone and --on choose the clocks" {
   expect run_with_keys("auth\r") == 0 and Stdout.out.contains("Mon 02:30-Mon 06:30")
 }
 
+test "--on takes the clocks at the start of that day in the operator's zone" {
+  // New York changes at 07:00 UTC that day, which is 21:00 the evening before in Honolulu.
+  Env.arguments = ["systems.csv", "--zone", "Pacific/Honolulu", "--on", "2027-03-14"]
+  expect run_with_keys("auth\r\t\r") == 0
+  expect Stdout.out.ends_with("""
+    Weekly window of 4h: Sun 11:00-Sun 15:00 (Pacific/Honolulu, UTC-10:00)
+    Valid 2027-03-14 00:00 to 2027-11-06 20:00 (clocks change: America/New_York)
+
+    Sun 17:00-Sun 21:00  auth-gateway  America/New_York, UTC-04:00
+
+    """)
+}
+
+test "--on takes a day whose midnight is skipped from its first minute" {
+  Env.arguments = ["systems.csv", "--zone", "America/Sao_Paulo", "--on", "2018-11-04"]
+  expect run_with_keys("oq\r\t\r") == 0
+  expect Stdout.out.contains("UTC-02:00)\nValid 2018-11-04 01:00 to 2019-02-17 00:00")
+}
+
+test "without --on, the clocks are as they are now" {
+  // The simulated clock starts on 2027-03-01, just after 09:00 UTC.
+  Env.arguments = ["systems.csv"]
+  expect run_with_keys("oq\r\t\r") == 0 and Stdout.out.contains("\nValid from 2027-03-01 09:00")
+}
+
 test "an unknown zone is refused, and isn't taken for UTC" {
   Env.vars["TZ"] = "Mars/Base"
   expect run_with_keys("") == 2 and has_logged("give one with --zone")

@@ -1,4 +1,5 @@
 // A Session runs the view with no terminal.
+import tzdata
 import ./catalog { Catalog }
 import ./clocks { ZoneClock }
 import ./finder { Finder }
@@ -12,9 +13,14 @@ const escape = "\x1b"
 
 type Operator { app: App, session: ui.Session }
 
-fn Operator.new(size: (Int, Int) = (80, 24), now: Moment = winter()) -> Operator {
-  utc = ZoneClock { name: "UTC", offset: 0, read_at: now }
-  finder = Finder.new(Catalog.parse(catalog_text, now), utc)
+fn Operator.new(
+  size: (Int, Int) = (80, 24),
+  now: Moment = winter(),
+  zone_name: Str = "UTC",
+  catalog: Str = catalog_text,
+) -> Operator {
+  rules = tzdata.load(zone_name) else panic("{zone_name} isn't a zone")
+  finder = Finder.new(Catalog.parse(catalog, now), ZoneClock.at(now, zone_name, rules))
   Operator { app: App.new(finder), session: ui.Session.new(size, styles.theme) }
 }
 
@@ -92,6 +98,46 @@ test "the strips show the shared, longest and selected windows, and each system'
     == "█·······┊·······┊·····▒▒┊·······┊·······┊·······┊······█"
 }
 
+test "a system's strip is in the operator's zone" {
+  var operator = Operator.new(zone_name: "Asia/Kolkata")
+  frame = operator.press("oq\r")
+  expect frame.text().contains("Week in Asia/Kolkata, UTC+05:30")
+
+  // In Kolkata, those hours are Mon 02:30-08:30 and Thu 00:30-03:30.
+  expect strip_of(frame, "order-queue")
+    == "▒█▒·····┊·······┊·······▒▒······┊·······┊·······┊·······"
+}
+
+// With `uneven` alone in the set, the longest window is neither the first nor the last, and a later
+// one ties with it. `weekend` leaves only the last.
+const uneven_catalog = """
+  name,zone,hours
+  uneven,UTC,Mon 03:00-06:00; Wed 03:00-09:00; Fri 03:00-09:00; Sun 03:00-06:00
+  weekend,UTC,Sat-Sun 00:00-24:00
+  """
+
+fn rows_marked_longest(frame: tui.Frame) -> List<Text> {
+  screen = frame.text()
+  screen.lines().filter_map(line => {
+    (_, in_windows_panel) = line.cut_text("││")
+    (row, after_mark) = (try in_windows_panel).cut_text("longest")
+    if after_mark is none { none } else { Text(row.trim()) }
+  })
+}
+
+test "the first of the longest windows is marked and drawn, whichever is selected" {
+  var operator = Operator.new(catalog: uneven_catalog)
+  frame = operator.press("une\r\t{each("", up, down, down + down)}")
+  expect rows_marked_longest(frame) == ["Wed 03:00-Wed 09:00       6h"]
+  expect strip_of(frame, "Longest") == "┊·······┊·······┊██·····┊·······┊·······┊·······┊·······"
+}
+
+test "removing a system selects the longest window" {
+  var operator = Operator.new(catalog: uneven_catalog)
+  frame = operator.press("une\rwee\r{shift_tab}{delete}{shift_tab}")
+  expect ui.highlighted_text(frame).trim() == "Wed 03:00-Wed 09:00       6h  longest"
+}
+
 test "a wider screen has finer strips" {
   var operator = Operator.new((200, 24))
   frame = operator.press("auth\roq\r")
@@ -151,10 +197,45 @@ test "Enter copies the selected window, in each system's local time" {
   expect not operator.press(escape).text().contains("Local times")
 }
 
+test "each copy is of the window and the set as they are then" {
+  var operator = Operator.new()
+  _ = operator.press("oq\r\t\r\r")
+  _ = operator.press("{up}\r\r")
+  _ = operator.press("auth\r\t{up}\r")
+  copies = [
+    """
+      Weekly window of 6h: Sun 21:00-Mon 03:00 (UTC)
+      Valid from 2027-01-07 12:00 (no clock change is due)
+
+      Mon 06:00-Mon 12:00  order-queue  Asia/Tokyo, UTC+09:00
+
+      """,
+    """
+      Weekly window of 3h: Wed 19:00-Wed 22:00 (UTC)
+      Valid from 2027-01-07 12:00 (no clock change is due)
+
+      Thu 04:00-Thu 07:00  order-queue  Asia/Tokyo, UTC+09:00
+
+      """,
+    """
+      Weekly window of 2h: Wed 20:00-Wed 22:00 (UTC)
+      Valid 2027-01-07 12:00 to 2027-03-14 07:00 (clocks change: America/New_York)
+
+      Thu 05:00-Thu 07:00  order-queue   Asia/Tokyo, UTC+09:00
+      Wed 15:00-Wed 17:00  auth-gateway  America/New_York, UTC-05:00
+
+      """,
+  ]
+  expect ScreenIo.write.calls.map(call => call.args.text)
+    == copies.map(text => tui.copy_to_clipboard(text))
+  expect operator.app.copied == copies[2]
+}
+
 test "nothing is copied if nothing is shared" {
   var operator = Operator.new()
   _ = operator.press("auth\rpay\r\t\r\t\r")
   expect operator.app.copied.is_empty()
+  expect ScreenIo.write never called
 }
 
 test "any keys, at any size, leave each selection in its list" (
