@@ -1,37 +1,5 @@
-// A Session runs the view with no terminal.
-import tzdata
-import ./catalog { Catalog }
-import ./clocks { ZoneClock }
-import ./finder { Finder }
-import ./samples { catalog_text, winter }
-
-const up = "\x1b[A"
-const down = "\x1b[B"
-const shift_tab = "\x1b[Z"
-const delete = "\x1b[3~"
-const escape = "\x1b"
-
-type Operator { app: App, session: ui.Session }
-
-fn Operator.new(
-  size: (Int, Int) = (80, 24),
-  now: Moment = winter(),
-  zone_name: Str = "UTC",
-  catalog: Str = catalog_text,
-) -> Operator {
-  rules = tzdata.load(zone_name) else panic("{zone_name} isn't a zone")
-  finder = Finder.new(Catalog.parse(catalog, now), ZoneClock.at(now, zone_name, rules))
-  Operator { app: App.new(finder), session: ui.Session.new(size, styles.theme) }
-}
-
-fn Operator.press(edit self, keys: Str) -> tui.Frame {
-  @session.send_keys(keys)
-  @session.render((edit provider) => with ui.View = edit provider { show(edit @app) })
-}
-
-fn Operator.set(self) -> List<Text> {
-  List.filled_by(@app.finder.chosen.size, position => @app.finder.member(position).name)
-}
+import ./operator { Operator, delete, down, escape, shift_tab, strip_of, up, window_rows }
+import ./samples
 
 fn screen_after(keys: Str) -> tui.Frame {
   var operator = Operator.new()
@@ -81,13 +49,6 @@ test "the windows are listed, and the longest is selected" {
   expect ui.highlighted_text(frame).trim() == "Sun 22:00-Mon 02:00       4h  longest"
 }
 
-// Returns the cells of the strip that has this title.
-fn strip_of(frame: tui.Frame, title: Str) -> Text {
-  screen = frame.text()
-  line = screen.lines().first_where(line => line.starts_with("│{title} ")) else panic("no {title}")
-  line.trim_prefix("│{title}").trim_suffix("│").trim()
-}
-
 test "the strips show the shared, longest and selected windows, and each system's hours" {
   frame = screen_after("auth\roq\r\t{up}")
   expect frame.text().contains("Mon     Tue     Wed     Thu     Fri     Sat     Sun")
@@ -116,19 +77,11 @@ const uneven_catalog = """
   weekend,UTC,Sat-Sun 00:00-24:00
   """
 
-fn rows_marked_longest(frame: tui.Frame) -> List<Text> {
-  screen = frame.text()
-  screen.lines().filter_map(line => {
-    (_, in_windows_panel) = line.cut_text("││")
-    (row, after_mark) = (try in_windows_panel).cut_text("longest")
-    if after_mark is none { none } else { Text(row.trim()) }
-  })
-}
-
 test "the first of the longest windows is marked and drawn, whichever is selected" {
   var operator = Operator.new(catalog: uneven_catalog)
   frame = operator.press("une\r\t{each("", up, down, down + down)}")
-  expect rows_marked_longest(frame) == ["Wed 03:00-Wed 09:00       6h"]
+  expect window_rows(frame).filter(row => row.contains("longest"))
+    == ["Wed 03:00-Wed 09:00 6h longest"]
   expect strip_of(frame, "Longest") == "┊·······┊·······┊██·····┊·······┊·······┊·······┊·······"
 }
 

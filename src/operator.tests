@@ -1,0 +1,56 @@
+// Drives the view with no terminal, and reads back what it shows.
+import tzdata
+import extra/term_ui as ui
+import extra/tui
+import ./app { App }
+import ./catalog { Catalog }
+import ./clocks { ZoneClock }
+import ./finder { Finder }
+import ./samples { catalog_text, winter }
+import ./styles
+import ./view
+
+pub const up = "\x1b[A"
+pub const down = "\x1b[B"
+pub const shift_tab = "\x1b[Z"
+pub const delete = "\x1b[3~"
+pub const escape = "\x1b"
+
+pub data Operator { app: App, session: ui.Session }
+
+pub fn Operator.new(
+  size: (Int, Int) = (80, 24),
+  now: Moment = winter(),
+  zone_name: Str = "UTC",
+  catalog: Str = catalog_text,
+) -> Operator {
+  rules = tzdata.load(zone_name) else panic("{zone_name} isn't a zone")
+  finder = Finder.new(Catalog.parse(catalog, now), ZoneClock.at(now, zone_name, rules))
+  Operator { app: App.new(finder), session: ui.Session.new(size, styles.theme) }
+}
+
+pub fn Operator.press(edit self, keys: Str) -> tui.Frame {
+  @session.send_keys(keys)
+  @session.render((edit provider) => with ui.View = edit provider { view.show(edit @app) })
+}
+
+pub fn Operator.set(self) -> List<Text> {
+  List.filled_by(@app.finder.chosen.size, position => @app.finder.member(position).name)
+}
+
+// Returns the cells of the strip that has this title.
+pub fn strip_of(frame: tui.Frame, title: Str) -> Text {
+  screen = frame.text()
+  line = screen.lines().first_where(line => line.starts_with("│{title} ")) else panic("no {title}")
+  line.trim_prefix("│{title}").trim_suffix("│").trim()
+}
+
+// Returns the rows of the panel that lists the windows, with one space between words.
+pub fn window_rows(frame: tui.Frame) -> List<Text> {
+  screen = frame.text()
+  screen.lines()
+    .filter_map(line => single_spaced((try line.cut_text("││").1).trim_suffix("│")))
+    .filter(row => not row.is_empty())
+}
+
+pub fn single_spaced(line: Str) -> Text { line.words().list().join(" ") }
