@@ -3,7 +3,7 @@ import idmap { Id }
 import ./catalog { System }
 import ./finder { Finder }
 import ./report
-import ./runs
+import ./runs { is_first_longest }
 
 pub type App {
   pub readonly finder: Finder,
@@ -13,11 +13,17 @@ pub type App {
   // The highlighted row of each list, which is 0 if the list is empty.
   pub selected_match: Size = 0,
   pub selected_member: Size = 0,
-  pub selected_window: Size = 0,
+  pub readonly selected_window: Size = 0,
   // The last window that was copied out, or empty if none has been.
   pub readonly copied: Text = "",
   pub is_showing_copy: Bool = false,
 }
+  // Each change to the set selects the longest window.
+  claim every method {
+    if @finder.chosen != old @finder.chosen and not @finder.windows.is_empty() {
+      is_first_longest(@finder.windows, @selected_window)
+    }
+  }
 
 pub fn App.new(take finder: Finder) -> App {
   var app = App { finder }
@@ -27,6 +33,10 @@ pub fn App.new(take finder: Finder) -> App {
 
 // Call this whenever `typed` has changed.
 pub fn App.search(edit self) {
+  claim every id in @matches {
+    @finder.catalog.systems.has(id) and not @finder.chosen.has(id)
+  }
+
   chosen = Set.of(@finder.chosen)
   @matches = @finder.catalog.search(@typed).filter(id => not chosen.has(id))
   @selected_match = 0
@@ -34,6 +44,12 @@ pub fn App.search(edit self) {
 
 // If nothing matches, the typed letters stay, to be corrected.
 pub fn App.add_selected(edit self) {
+  // The highlighted match is in the set afterwards, and nothing else has come or gone.
+  claim every id: Id<System> {
+    @finder.chosen.has(id)
+      == ((old @finder.chosen).has(id) or (old @matches).get(old @selected_match) == id)
+  }
+
   if @matches.is_empty() { return }
   @finder.add(@matches[@selected_match])
   @selected_member = @finder.chosen.size - 1
@@ -42,14 +58,25 @@ pub fn App.add_selected(edit self) {
 }
 
 pub fn App.remove_selected(edit self) {
+  // The highlighted system has gone, and no other has.
+  claim every id: Id<System> {
+    @finder.chosen.has(id)
+      == ((old @finder.chosen).has(id) and (old @finder.chosen).get(old @selected_member) != id)
+  }
+
   if @finder.chosen.is_empty() { return }
   @finder.remove(@selected_member)
   if @selected_member == @finder.chosen.size and @selected_member > 0 { @selected_member -= 1 }
   @after_set_change()
 }
 
+pub fn App.select_window(edit self, position: Size) { @selected_window = position }
+
 pub fn App.copy_selected(edit self) {
   require @selected_window < @finder.windows.size
+
+  // What was copied before has no say in this.
+  claim @copied == report.local_times(old @finder, old @selected_window)
 
   @copied = report.local_times(@finder, @selected_window)
   @is_showing_copy = true

@@ -28,6 +28,8 @@ pub type Finder {
   claim every later in 0..@windows.size {
     every earlier in 0..later { are_apart(@windows[earlier], @windows[later]) }
   }
+  // The claims above are always about the hours and the clock that the finder began with.
+  claim every method { identical(@catalog, old @catalog) and @clock == old @clock }
 
 // Whether the system's recorded hours allow the moment at which `clock` shows `minute`.
 spec fn is_allowed(system: System, clock: ZoneClock, minute: Int) -> Bool {
@@ -49,6 +51,9 @@ spec fn is_shared(
 }
 
 pub fn Finder.new(take catalog: Catalog, take clock: ZoneClock) -> Finder {
+  claim identical(result.catalog.systems, (old catalog).systems) and result.clock == old clock
+  claim result.chosen.is_empty()
+
   Finder { catalog: Frozen.of(catalog), clock }
 }
 

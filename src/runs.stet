@@ -95,14 +95,17 @@ proof fn is_covered(hours: Schedule, runs: [Span], gap: Minute, minute: Minute) 
   }
 }
 
+// No run is longer than the one at this position, and no earlier one is as long.
+pub spec fn is_first_longest(runs: [Span], position: Int) -> Bool {
+  0 <= position < runs.size
+    and every run in runs { run.length <= runs[position].length }
+    and every run in runs[..position] { run.length < runs[position].length }
+}
+
 // Returns the position of the longest run, and of the first if several tie.
 pub fn find_longest(runs: [Span]) -> Size? {
   claim (result is none) == runs.is_empty()
-  claim if result is some(longest) {
-    longest < runs.size
-      and every run in runs { run.length <= runs[longest].length }
-      and every run in runs[..longest] { run.length < runs[longest].length }
-  }
+  claim if result is some(longest) { is_first_longest(runs, longest) }
 
   runs.find_max_by(run => run.length)
 }

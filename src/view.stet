@@ -91,7 +91,7 @@ fn windows_panel(edit app: App) {
       else return hint("No minute is allowed by every system. Tab to the set, and remove one.")
 
     has_focus = ui.has_focus("windows")
-    app.selected_window = ui.list("windows", app.finder.windows.size, app.selected_window, row => {
+    selected = ui.list("windows", app.finder.windows.size, app.selected_window, row => {
       ui.row(gap: 1, style: styles.list_row(row == app.selected_window, has_focus), () => {
         window = app.finder.windows[row]
         ui.label(hours.format_span(window), width: :fixed(19))
@@ -100,6 +100,7 @@ fn windows_panel(edit app: App) {
       })
     })
 
+    app.select_window(selected)
     if ui.is_pressed(:enter, help: "copy local times") {
       app.copy_selected()
       ScreenIo.write(tui.copy_to_clipboard(app.copied))
