@@ -6,12 +6,17 @@ import extra/tui
 import ./app { App }
 import ./hours
 import ./report
-import ./runs
+import ./runs { is_first_longest }
 import ./styles
+import ./week { Span }
 import ./week_view
 
 // This runs again after every key, so change the state only inside a handler.
 pub fn show(edit app: App) {
+  // There's no other way to the clipboard, or to the mark on the longest window.
+  claim never uses ScreenIo except [send_copy]
+  claim never uses longest_mark except [window_row]
+
   week_view.show(edit app)
   ui.row(height: :percent(40), () => {
     search_panel(edit app)
@@ -85,27 +90,51 @@ fn highlight(name: Str, query: fuzzy.Query) -> List<tui.Run> {
 }
 
 fn windows_panel(edit app: App) {
+  // Each row is drawn from the finder's own windows.
+  claim before window_row(windows, _) { windows == old app.finder.windows }
+
   ui.panel("Shared windows", width: :fill, height: :fill, () => {
     if app.finder.chosen.is_empty() { return hint("Add a system to see its windows.") }
-    longest = runs.find_longest(app.finder.windows)
-      else return hint("No minute is allowed by every system. Tab to the set, and remove one.")
+    if app.finder.windows.is_empty() {
+      return hint("No minute is allowed by every system. Tab to the set, and remove one.")
+    }
 
     has_focus = ui.has_focus("windows")
     selected = ui.list("windows", app.finder.windows.size, app.selected_window, row => {
       ui.row(gap: 1, style: styles.list_row(row == app.selected_window, has_focus), () => {
-        window = app.finder.windows[row]
-        ui.label(hours.format_span(window), width: :fixed(19))
-        ui.label(hours.format_length(window.length), align: :right, width: :fixed(8))
-        if row == longest { ui.label(" longest", style: styles.longest) }
+        window_row(app.finder.windows, row)
       })
     })
 
     app.select_window(selected)
-    if ui.is_pressed(:enter, help: "copy local times") {
-      app.copy_selected()
-      ScreenIo.write(tui.copy_to_clipboard(app.copied))
-    }
+    if ui.is_pressed(:enter, help: "copy local times") { send_copy(edit app) }
   })
+}
+
+fn window_row(windows: [Span], row: Size) {
+  require row < windows.size
+
+  // The row shows its own window, and has the mark exactly if that is the longest.
+  claim ui.label(content: hours.format_span(windows[row])) called
+  claim (longest_mark called) == is_first_longest(windows, row)
+
+  window = windows[row]
+  ui.label(hours.format_span(window), width: :fixed(19))
+  ui.label(hours.format_length(window.length), align: :right, width: :fixed(8))
+  if row == runs.find_longest(windows) { longest_mark() }
+}
+
+fn longest_mark() { ui.label(" longest", style: styles.longest) }
+
+fn send_copy(edit app: App) {
+  // The clipboard is sent the window that's selected now, for the set as it is now.
+  claim ScreenIo.write.calls.size == 1
+  claim before ScreenIo.write(command) {
+    command == tui.copy_to_clipboard(report.local_times(old app.finder, old app.selected_window))
+  }
+
+  app.copy_selected()
+  ScreenIo.write(tui.copy_to_clipboard(app.copied))
 }
 
 // A terminal doesn't say whether it took the text, so the operator also gets to see it.
