@@ -32,14 +32,14 @@ pub type Finder {
   claim every method { identical(@catalog, old @catalog) and @clock == old @clock }
 
 // Whether the system's recorded hours allow the moment at which `clock` shows `minute`.
-spec fn is_allowed(system: System, clock: ZoneClock, minute: Int) -> Bool {
+pub spec fn is_allowed(system: System, clock: ZoneClock, minute: Int) -> Bool {
   utc = minute - clock.offset
   any span in system.hours {
     span.covers((utc + system.clock.offset).floor_mod(minutes_per_week))
   }
 }
 
-spec fn is_shared(
+pub spec fn is_shared(
   systems: IdMap<System>,
   chosen: [Id<System>],
   clock: ZoneClock,

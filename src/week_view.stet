@@ -3,9 +3,9 @@
 import extra/term_ui as ui
 import extra/tui { Style }
 import ./app { App }
-import ./finder
+import ./finder { hours_on, is_allowed, is_shared }
 import ./hours
-import ./runs
+import ./runs { is_first_longest }
 import ./schedule { Schedule }
 import ./strip { CellMinutes }
 import ./styles
@@ -36,6 +36,22 @@ pub fn show(edit app: App) {
 
 // The longest window has a row of its own, so that it stands out without color too.
 fn window_strips(app: App, layout: Layout) {
+  // Each strip has just the minutes that its title promises.
+  claim before Layout.strip_row(_, title, drawn, _, _) {
+    finder = app.finder
+    every minute in 0..minutes_per_week {
+      drawn.allows(minute) == match title {
+        "Shared" => is_shared(finder.catalog.systems, finder.chosen, finder.clock, minute)
+        "Longest" => any at, window in finder.windows {
+          is_first_longest(finder.windows, at) and window.covers(minute)
+        }
+        "Selected" =>
+          finder.windows.get(app.selected_window) is some(window) and window.covers(minute)
+        else => false
+      }
+    }
+  }
+
   windows = app.finder.windows
   layout.strip_row("Shared", Schedule.of(windows), styles.shared)
 
@@ -49,18 +65,24 @@ fn schedule_of(window: Span?) -> Schedule {
 }
 
 fn member_strips(edit app: App, layout: Layout) {
+  // Beside a system's name are its own hours, on the operator's clock.
+  claim before Layout.strip_row(_, title, drawn, _, _) {
+    finder = old app.finder
+    any id in finder.chosen {
+      system = finder.catalog.systems.at(id)
+      title == system.name and every minute in 0..minutes_per_week {
+        drawn.allows(minute) == is_allowed(system, finder.clock, minute)
+      }
+    }
+  }
+
   if app.finder.chosen.is_empty() { return ui.label("The set is empty.", style: styles.muted) }
 
   has_focus = ui.has_focus("set")
   app.selected_member = ui.list("set", app.finder.chosen.size, app.selected_member, position => {
     system = app.finder.member(position)
     title_style = styles.list_row(position == app.selected_member, has_focus)
-    layout.strip_row(
-      system.name,
-      finder.hours_on(app.finder.clock, system),
-      styles.member,
-      title_style,
-    )
+    layout.strip_row(system.name, hours_on(app.finder.clock, system), styles.member, title_style)
   })
 
   if ui.is_pressed(:delete, help: "remove") or ui.is_pressed(:backspace) { app.remove_selected() }
@@ -91,6 +113,10 @@ fn Layout.strip_row(
   style: Style,
   title_style: Style = Style {},
 ) {
+  claim before draw_strip(_, drawn, cell_minutes, _) {
+    identical(drawn, allowed) and cell_minutes == @cell_minutes
+  }
+
   ui.row(height: :fixed(1), () => {
     ui.label(
       tui.truncate(title, max(@title_columns - 1, 0)),
@@ -102,6 +128,15 @@ fn Layout.strip_row(
 }
 
 fn draw_strip(edit frame: tui.Frame, allowed: Schedule, cell_minutes: CellMinutes, style: Style) {
+  // A cell is solid exactly if all of its minutes are allowed, and shaded if only some are.
+  claim before tui.Frame.put(_, cell, _, glyph, _) {
+    (first, end) = (cell * cell_minutes, (cell + 1) * cell_minutes)
+    0 <= first
+      and end <= minutes_per_week
+      and (glyph == "█") == every minute in first..end { allowed.allows(minute) }
+      and (glyph == "█" or glyph == "▒") == any minute in first..end { allowed.allows(minute) }
+  }
+
   for cell in 0..minutes_per_week / cell_minutes {
     first = cell * cell_minutes
     match strip.fill(allowed, first, cell_minutes) {
