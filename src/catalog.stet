@@ -4,7 +4,7 @@ import idmap { Id, IdMap }
 import tzdata
 import unicode
 import extra/fuzzy
-import ./clocks { ZoneClock }
+import ./clocks { ZoneClock, is_reading }
 import ./hours
 import ./week { Span }
 
@@ -42,8 +42,21 @@ Invalid is Shown {
 
 const columns: [Str; 3] = ["name", "zone", "hours"]
 
+// The clock is that of the zone that it names, as that is set at `moment`.
+pub spec fn is_set_at(clock: ZoneClock, moment: Moment) -> Bool {
+  tzdata.load(clock.name) is some(rules) and is_reading(clock, rules, moment)
+}
+
+spec fn are_set_at(clocks_by_zone: Map<Text, ZoneClock>, moment: Moment) -> Bool {
+  every name, clock in clocks_by_zone { clock.name == name and is_set_at(clock, moment) }
+}
+
 // Each system gets its zone's clock as that is set at `moment`. One bad row refuses the whole file.
 pub fn Catalog.parse(text: Str, moment: Moment) -> Catalog {
+  claim if succeeds {
+    every system in result.systems.values { is_set_at(system.clock, moment) }
+  }
+
   var rows = csv.named_reader(text, ',')
   rows.rename_columns(column => column.trim().lower_ascii())
   for column in columns {
@@ -53,6 +66,9 @@ pub fn Catalog.parse(text: Str, moment: Moment) -> Catalog {
   var systems = IdMap.new<System>(), lines_by_name = Map<Text, Size>()
   var clocks_by_zone = Map<Text, ZoneClock>()
   while rows.next() {
+    invariant every system in systems.values { is_set_at(system.clock, moment) }
+    invariant are_set_at(clocks_by_zone, moment)
+
     line = rows.line
     system = parse_system(rows, moment, edit clocks_by_zone) catch Problem(problem) {
       fail Invalid { line, problem }
@@ -73,6 +89,11 @@ fn parse_system(
   moment: Moment,
   edit clocks_by_zone: Map<Text, ZoneClock>,
 ) -> System {
+  proved require are_set_at(clocks_by_zone, moment)
+
+  claim are_set_at(clocks_by_zone, moment)
+  claim if succeeds { is_set_at(result.clock, moment) }
+
   name = cell(row, "name")
   if name.is_empty() or name.chars.any(char => char.is_unsafe_to_print()) { fail Problem.bad_name }
 

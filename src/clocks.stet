@@ -18,13 +18,36 @@ FractionalOffset is Shown {
   }
 }
 
+// The clock has the zone's exact offset from `moment` until its next change, which does move it.
+pub spec fn is_reading(clock: ZoneClock, rules: Zone, moment: Moment) -> Bool {
+  clock.read_at == moment
+    and holds_until(clock.next_change, rules, moment, clock.offset * 60)
+    and if clock.next_change is some(change) {
+      rules.offset_at(change).seconds != clock.offset * 60
+    }
+}
+
+// The zone is this many seconds ahead of UTC from `start` until `end`, or for ever if that's none.
+spec fn holds_until(end: Moment?, rules: Zone, start: Moment, seconds: Int) -> Bool {
+  (if end is some(change) { start < change }) and every later: Moment {
+    if start <= later and (if end is some(change) { later < change }) {
+      rules.offset_at(later).seconds == seconds
+    }
+  }
+}
+
 pub fn ZoneClock.at(moment: Moment, name: Str, rules: Zone) -> ZoneClock {
+  claim fails == (rules.offset_at(moment).seconds % 60 != 0)
+  claim if succeeds { result.name == name and is_reading(result, rules, moment) }
+
   seconds = rules.offset_at(moment).seconds
   if seconds % 60 != 0 { fail FractionalOffset { name } }
 
   // A change of the abbreviation alone doesn't move the clock.
   var next_change = rules.next_change(moment)
   while next_change is some(change) and rules.offset_at(change).seconds == seconds {
+    invariant holds_until(next_change, rules, moment, seconds)
+
     next_change = rules.next_change(change)
   }
 

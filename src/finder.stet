@@ -110,8 +110,24 @@ pub fn Finder.local_window(self, window: Size, position: Size) -> Span {
 // The windows hold only until one of the clocks that they were worked out from is changed. Returns
 // when that first happens, and the name of its zone.
 pub fn Finder.next_clock_change(self) -> (Moment, Text)? {
+  // No clock in use changes any sooner.
+  claim is_unchanged_before(@clock, result)
+  claim every id in @chosen { is_unchanged_before(@catalog.systems.at(id).clock, result) }
+
+  // The zone that's named is in use, and does change then.
+  claim if result is some((moment, name)) {
+    (@clock.next_change == moment and @clock.name == name) or any id in @chosen {
+      clock = @catalog.systems.at(id).clock
+      clock.next_change == moment and clock.name == name
+    }
+  }
+
   in_use = [@clock] + @chosen.map(id => @catalog.systems.at(id).clock)
   in_use.filter_map(clock => (try clock.next_change, clock.name)).min_by(((moment, _)) => moment)
+}
+
+spec fn is_unchanged_before(clock: ZoneClock, first_change: (Moment, Text)?) -> Bool {
+  if clock.next_change is some(change) { first_change is some((first, _)) and first <= change }
 }
 
 // Returns a system's allowed hours, as read on another clock.

@@ -11,8 +11,8 @@ import tzdata
 import zone
 import extra/term_ui as ui
 import ./app { App }
-import ./catalog { Catalog }
-import ./clocks { ZoneClock }
+import ./catalog { Catalog, is_set_at }
+import ./clocks { ZoneClock, is_reading }
 import ./finder { Finder }
 import ./styles
 import ./view
@@ -45,6 +45,22 @@ fn operator_zone(name: Text?) -> zone.Zone {
 }
 
 fn load(options: Options) -> Finder {
+  // The operator's clock is read now, or with --on, at the start of that day in that same zone.
+  claim if succeeds {
+    last operator_zone returned rules
+      and is_reading(result.clock, rules, result.clock.read_at)
+      and if options.on is some(date) {
+        result.clock.read_at == rules.start_of_day(date)
+      } else {
+        last Clock.now returned now and result.clock.read_at == now
+      }
+  }
+
+  // Every system's clock is read at that same moment.
+  claim if succeeds {
+    every system in result.catalog.systems.values { is_set_at(system.clock, result.clock.read_at) }
+  }
+
   rules = operator_zone(options.zone)
   moment = if options.on is some(date) { rules.start_of_day(date) } else { Clock.now() }
   clock = ZoneClock.at(moment, options.zone else "local time", rules) catch e {
