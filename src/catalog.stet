@@ -14,6 +14,8 @@ pub data System { name: Text, clock: ZoneClock, hours: List<Span> }
 // `names` repeats the systems' names in order, since that's the form that extra/fuzzy searches.
 pub type Catalog { pub readonly systems: IdMap<System>, names: List<Text> }
   claim @names.size == @systems.size()
+  // So the system that a search gives is the one whose name matched.
+  claim every at, name in @names { name == @systems.values[at].name }
 
 pub type Problem =
   | missing_column(Text)

@@ -92,15 +92,17 @@ pub fn Finder.remove(edit self, position: Size) {
 pub fn Finder.local_window(self, window: Size, position: Size) -> Span {
   require window < @windows.size and position < @chosen.size
 
+  spec system = @catalog.systems.at(@chosen[position])
+
   // It's the same stretch of time.
   claim result.length == @windows[window].length
-  claim (result.start - @member(position).clock.offset).floor_mod(minutes_per_week)
+  claim (result.start - system.clock.offset).floor_mod(minutes_per_week)
     == (@windows[window].start - @clock.offset).floor_mod(minutes_per_week)
 
   // No team is told to take its system down outside the hours that it recorded.
   claim every minute in 0..minutes_per_week {
     if result.covers(minute) {
-      any span in @member(position).hours { span.covers(minute) }
+      any span in system.hours { span.covers(minute) }
     }
   }
 

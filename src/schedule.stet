@@ -8,7 +8,12 @@ pub fn Schedule.allows(self, minute: Minute) -> Bool { @allowed[minute] }
 // The first minute that isn't allowed, or none if the whole week is.
 pub fn Schedule.first_gap(self) -> Minute? { @allowed.find(false) }
 
-pub fn Schedule.total_minutes(self) -> Size { @allowed.count(is_allowed => is_allowed) }
+pub fn Schedule.total_minutes(self) -> Size {
+  // The claims about totals all go through this, so they'd still hold if it counted wrongly.
+  claim result == range_list(0, minutes_per_week).count(minute => @allows(minute))
+
+  @allowed.count(is_allowed => is_allowed)
+}
 
 // The spans may overlap, and may come in any order.
 pub fn Schedule.of(spans: [Span]) -> Schedule {

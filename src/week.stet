@@ -8,7 +8,11 @@ pub type Minute = Int where 0 <= it < minutes_per_week
 pub type Length = Int where 1 <= it <= minutes_per_week
 
 // Returns the minute that is `count` minutes after Monday 00:00, going around as often as it takes.
-pub fn wrap(count: Int) -> Minute { count.floor_mod(minutes_per_week) }
+pub fn wrap(count: Int) -> Minute {
+  claim (count - result) % minutes_per_week == 0
+
+  count.floor_mod(minutes_per_week)
+}
 
 // A stretch of the week, which may go on past Sunday midnight.
 pub data Span { start: Minute, length: Length }
