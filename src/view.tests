@@ -28,6 +28,11 @@ test "the arrows choose another match, until more is typed" {
   expect set_after("bil{down}l\r") == ["billing-db"]
 }
 
+test "Enter adds the match that's highlighted" {
+  keys = "b{down.repeat(each(0..2))}"
+  expect set_after("{keys}\r") == [ui.highlighted_text(screen_after(keys)).trim()]
+}
+
 test "a system in the set isn't offered again" {
   expect set_after("bil\rbil\rbil\r") == ["billing-db", "billing-web"]
 }
@@ -98,6 +103,29 @@ test "a wider screen has finer strips" {
   expect strip_of(frame, "Longest").ends_with("·██")
 }
 
+test "at any width, the whole week is drawn, with each day's name above its first cell" {
+  var operator = Operator.new((each(26..360), 24))
+  screen = operator.press("").text()
+  [_, headings, shared, ..] = screen.lines().map(line => line.char_list()) else panic("too short")
+
+  // The set is empty, so the strip has nothing but a mark where each day starts, and dots.
+  monday = shared.find('┊') else panic("there's no strip")
+  day_columns = shared.count(char => char is '┊' | '·') / 7
+  expect strip_of(operator.press(""), "Shared") == ("┊" + "·".repeat(day_columns - 1)).repeat(7)
+  expect screen.contains("█ = {hours.format_length(24 * 60 / day_columns)}")
+  for day, name in ["Mon", "Tue", "Wed", "Thu", "Fri", "Sat", "Sun"] {
+    expect headings[monday + day * day_columns..].first_items(min(day_columns, 3))
+      == name.first_bytes(day_columns).char_list()
+  }
+}
+
+test "the shared windows and the longest stand out by their colors" {
+  var operator = Operator.new(catalog: uneven_catalog)
+  frame = operator.press("une\r")
+  expect text_in_style(frame, style => style.color is :green) == "██████"
+  expect text_in_style(frame, style => style.color is :yellow) == "██ longest"
+}
+
 test "a narrow screen still has room to search" {
   var operator = Operator.new((50, 24))
   expect operator.press("bweb").text().contains("billing-web")
@@ -105,6 +133,18 @@ test "a narrow screen still has room to search" {
 
 test "the selected system's name is in reverse, but not its strip" {
   expect ui.highlighted_text(screen_after("auth\roq\r{shift_tab}")).trim() == "order-queue"
+}
+
+test "Delete removes the system that's highlighted, and then highlights its neighbor" {
+  (moves, removed, next) = each(
+    ("", "payroll", "order-queue"),
+    (up, "order-queue", "payroll"),
+    (up + up, "auth-gateway", "order-queue"),
+  )
+  var operator = Operator.new()
+  expect ui.highlighted_text(operator.press("auth\roq\rpay\r{shift_tab}{moves}")).trim() == removed
+  expect ui.highlighted_text(operator.press(delete)).trim() == next
+  expect operator.set().size == 2 and not operator.set().has(removed)
 }
 
 test "removing a system widens the windows" {
@@ -132,6 +172,14 @@ test "the screen says how long the windows hold, and warns in their last week" {
 
   var operator = Operator.new(now: samples.moment("2027-03-10T00:00:00Z"))
   expect text_in_style(operator.press("auth\r"), style => style.color is :red).starts_with("Valid")
+}
+
+test "the warning begins just seven days before a clock change" {
+  week_before = samples.moment("2027-03-07T07:00:00Z")
+  (now, is_red) = each((week_before - 1m, false), (week_before, true))
+  var operator = Operator.new(now: now)
+  red_text = text_in_style(operator.press("auth\r"), style => style.color is :red)
+  expect red_text.starts_with("Valid") == is_red
 }
 
 test "Enter copies the selected window, in each system's local time" {
