@@ -97,7 +97,9 @@ fn parse_system(
   claim if succeeds { is_set_at(result.clock, moment) }
 
   name = cell(row, "name")
-  if name.is_empty() or name.chars.any(char => char.is_unsafe_to_print()) { fail Problem.bad_name }
+  if looks_blank(name) or name.chars.any(char => char.is_unsafe_to_print()) {
+    fail Problem.bad_name
+  }
 
   zone_name = cell(row, "zone")
   if not clocks_by_zone.has(zone_name) {
@@ -107,6 +109,11 @@ fn parse_system(
 
   spans = hours.parse(cell(row, "hours")) catch problem { fail Problem.bad_hours(problem) }
   System { name, clock: clocks_by_zone[zone_name], hours: spans }
+}
+
+// Some characters, such as a zero-width space, aren't trimmed but show nothing.
+fn looks_blank(name: Str) -> Bool {
+  name.chars.all(char => char.is_space() or unicode.is_default_ignorable(char))
 }
 
 fn cell(row: csv.Reader, column: Str) -> Text {

@@ -45,6 +45,14 @@ test "a bad row is refused, with its line" {
   expect parse_rows("a,UTC") fails csv.ParseError { line: 2, .. }
 }
 
+test "a name of invisible characters is blank" {
+  name = each("\u{200b}", "\u{200b} \u{2060}", "\u{200b}\u{a0}\u{200b}")
+  expect parse_rows("{name},UTC,never") fails Invalid { line: 2, problem: :bad_name }
+
+  // Persian and other scripts need such a character inside a word.
+  expect parse_rows("a\u{200c}b,UTC,never").names == ["a\u{200c}b"]
+}
+
 test "two names can't differ only in case" {
   expect parse_rows("mail,UTC,never\nMail ,UTC,never") fails Invalid {
     line: 3,
