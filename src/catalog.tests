@@ -58,6 +58,23 @@ test "two names can't differ only in case" {
     line: 3,
     problem: :repeated_name(2),
   }
+
+  expect parse_rows("école,UTC,never\nÉCOLE,UTC,never") fails Invalid { line: 3, .. }
+}
+
+fn refusal(text: Str) -> Text {
+  _ = Catalog.parse(text, winter()) catch e { return "{e}" }
+  "it was accepted"
+}
+
+test "a refusal says where the mistake is, and what it is" {
+  header = "name,zone,hours\n"
+  expect refusal("name,hours") == "line 1: there's no column called zone"
+  expect refusal(header) == "line 1: there are no systems below the header"
+  expect refusal("{header},UTC,never") == "line 2: a name can't be blank or have control characters"
+  expect refusal("{header}a,UTC,never\nA,UTC,never") == "line 3: line 2 already has that name"
+  expect refusal("{header}a,Mars,never")
+    == `line 2: "Mars" isn't a time zone, such as Europe/Berlin or UTC`
 }
 
 test "a search ranks the names that have the letters in order" {
@@ -65,4 +82,16 @@ test "a search ranks the names that have the letters in order" {
   expect found("db") == ["db", "mail-db", "billing-db"]
   expect found("") == ["mail-db", "billing-db", "build-farm", "db"]
   expect found("zz").is_empty()
+}
+
+test "a search ignores case unless a capital is typed" {
+  expect found("DB").is_empty()
+  catalog = parse_rows("mail,UTC,never\nMain,UTC,never")
+  expect catalog.search("mai").size == 2
+  expect catalog.search("Mai").map(id => catalog.systems.at(id).name) == ["Main"]
+}
+
+test "a search leaves out no match, however many there are" {
+  catalog = parse_rows(List.filled_by(2000, number => "db-{number},UTC,never").join("\n"))
+  expect catalog.search("") == catalog.systems.ids() and catalog.search("db").size == 2000
 }

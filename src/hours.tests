@@ -1,3 +1,6 @@
+import zone
+import ./samples
+
 fn reworded(text: Str) -> Text { parse(text).map(span => format_span(span)).join("; ") }
 
 test "minute 0 is Monday 00:00" {
@@ -47,6 +50,18 @@ test "hours that could mean two things are refused" {
   expect parse("Sat 02:00-Sat 02:00") fails :ends_at_start
   expect parse("Sat 24:00-02:00") fails :starts_at_24
   expect parse("Mon-Fri 02:00-Sat 02:00") fails :end_day_of_many
+}
+
+test "a time with a letter in it is refused" {
+  expect parse("Sat 02:00-{each("03:3o", "o3:30", "03:-1")}") fails :bad_time
+}
+
+// Reading back what was written would miss a mistake that both directions share.
+test "every minute is written as the calendar has it" {
+  monday = samples.moment("2027-01-04T00:00:00Z")
+  for minute in 0..minutes_per_week {
+    expect format_minute(minute) == zone.format("%a %H:%M", monday + 1m * minute)
+  }
 }
 
 test "a span reads back as it was written" (span: Span) {

@@ -97,7 +97,37 @@ test "a catalog that's bad or missing is reported" {
   expect run_with_keys("") == 2 and has_logged("no such file")
 }
 
+test "a bad option is refused" {
+  Env.arguments = each(["systems.csv", "--on", "2027-02-30"], ["systems.csv", "--zoen", "UTC"])
+  expect run_with_keys("") == 2 and has_logged("--help")
+}
+
+test "a date is refused if the operator's zone or one in the catalog had an offset with seconds" {
+  (own_zone, listed_zone) = each(("Africa/Monrovia", "UTC"), ("UTC", "Africa/Monrovia"))
+  Fs.files["systems.csv"] = copy "name,zone,hours\na,{listed_zone},all week".bytes
+  Env.arguments = ["systems.csv", "--zone", own_zone, "--on", "1970-01-01"]
+  expect run_with_keys("") == 2 and has_logged("Africa/Monrovia isn't a whole number of minutes")
+}
+
 test "Ctrl-C isn't a success" { expect run_with_keys("\x03") == 130 }
+
+// Copies the Sunday window and then the Wednesday one.
+const two_copies = "auth\r\t\r\r\x1b[A\r"
+
+// Returns what was written after the terminal left the full screen.
+fn printed_at_end() -> Text {
+  output = Stdout.out.utf8_lossy()
+  output.cut_text("\x1b[?1049l").1 else panic("it never left the full screen")
+}
+
+test "only the last copy is printed at the end" {
+  expect run_with_keys(two_copies) == 0
+  expect printed_at_end().contains("Wed 15:00-Wed 17:00") and not printed_at_end().contains("Sun")
+}
+
+test "Ctrl-C prints nothing, even after a copy" {
+  expect run_with_keys("{two_copies}\x03") == 130 and not printed_at_end().contains("auth")
+}
 
 test "the terminal is put back after SIGTERM" {
   run_as_written()  // If the signal were lost, the program would rightly keep running.
