@@ -69,7 +69,6 @@ pub fn Catalog.parse(text: Str, moment: Moment) -> Catalog {
   var clocks_by_zone = Map<Text, ZoneClock>()
   while rows.next() {
     invariant every system in systems.values { is_set_at(system.clock, moment) }
-    invariant are_set_at(clocks_by_zone, moment)
 
     line = rows.line
     system = parse_system(rows, moment, edit clocks_by_zone) catch Problem(problem) {

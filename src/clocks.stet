@@ -46,6 +46,7 @@ pub fn ZoneClock.at(moment: Moment, name: Str, rules: Zone) -> ZoneClock {
   // A change of the abbreviation alone doesn't move the clock.
   var next_change = rules.next_change(moment)
   while next_change is some(change) and rules.offset_at(change).seconds == seconds {
+    // The changes that have been passed over all kept the offset.
     invariant holds_until(next_change, rules, moment, seconds)
 
     next_change = rules.next_change(change)
