@@ -6,6 +6,14 @@ import ./hours
 // Returns the text that's copied out: one window on the operator's clock, and then on each
 // system's.
 pub fn local_times(finder: Finder, window: Size) -> Text {
+  // The table has a row for each system, with this window on that system's clock beside its name.
+  claim before unicode.format_table(table_rows, _) {
+    table_rows.size == finder.chosen.size and every position, id in finder.chosen {
+      table_rows[position].get(0) == hours.format_span(finder.local_window(window, position))
+        and table_rows[position].get(1) == finder.catalog.systems.at(id).name
+    }
+  }
+
   span = finder.windows[window]
   rows: List<List<Text>> = List.filled_by(finder.chosen.size, position => {
     system = finder.member(position)
