@@ -17,11 +17,12 @@
 - An empty set has no windows, and not the whole week.
 - Windows are listed by when they start, from Monday 00:00. If several tie for the longest, the first is marked.
 - Each change to the set selects the longest window.
+- After a system is removed, the one below it is highlighted, or the one above if it was the last.
 - The search leaves out systems that are already in the set. It ignores case unless a capital is typed. With nothing typed, it lists the catalog in order.
 - The line that says until when the windows hold turns red if that's within seven days.
 - The clocks are read once, at the start. The set isn't saved.
 - One bad row refuses the whole catalog, with its line number. So does a catalog with no systems. Other columns are ignored.
-- Names can't be blank, have control characters or differ only in case.
+- Names can't be blank, have control characters or differ only in case. A name of nothing but invisible characters counts as blank.
 - A system's hours may overlap, and those minutes count once. Hours that end as they start, such as `Sat 02:00-02:00`, are refused as ambiguous.
 - A date on which any zone in use or in the catalog isn't a whole number of minutes from UTC is refused.
 - The exit code is 2 for a bad option, zone or catalog, 1 if there's no terminal, and 130 after Ctrl-C, which prints nothing.

@@ -19,7 +19,7 @@ Then Tab and Enter copy the longest window:
     Sun 17:00-Sun 21:00  auth-gateway  America/New_York, UTC-05:00
     Mon 07:00-Mon 11:00  order-queue   Asia/Tokyo, UTC+09:00
 
-Without `--zone`, your zone is the machine's. Without `--on`, the clocks are as they're set now. **Daylight saving moves the windows,** so the screen and the copy say until when they hold. To see what comes after that, give `--on` a later day.
+Without `--zone`, your zone is the machine's. The clocks are as they're set now, or with `--on`, as they are at the start of that day in your zone. **Daylight saving moves the windows,** so the screen and the copy say until when they hold. To see what comes after that, give `--on` a later day.
 
 | Key | What it does |
 |-|-|
@@ -43,15 +43,36 @@ It's a CSV file with the columns `name`, `zone` and `hours`. A zone is an IANA n
 | `Fri 18:00-Mon 06:00` | One stretch over several days. |
 
 ## What's proved
-Given each system's hours and each zone's offset from UTC:
+**The windows,** given each system's hours and each zone's offset from UTC:
 - A minute is in a window exactly when the set isn't empty and every system in it allows that minute.
 - No window touches or overlaps another, even across Sunday midnight. So each is as long as it can be, and none is split there.
 - Converting a system's hours to your zone keeps their total.
-- The window that's picked as the longest is at least as long as every other.
-- A window in a system's local time is the same stretch of time, and lies within that system's hours.
 - Every system in the set is in the catalog, and in the set once. Removing one takes no shared minute from the rest.
-- A strip's cell counts as full only if all of its minutes are allowed, and as empty only if none is.
 
-Reading the catalog, looking up offsets and the next clock change, the search, the keys, and drawing or wording these results are only tested. The tests also compare the windows with a slow model, and run the built program on 100,000 systems. That a highlighted row exists is checked at run time.
+Reading the names, zones and hours from the catalog is only tested.
+
+**The clocks,** given each zone's rules:
+- Your clock and every system's are read at one moment: now, or the start of the `--on` day in your zone.
+- Each has its zone's exact offset, from that moment until its next change.
+- The change that's found for the set is the first one in your zone or in that of a system in the set.
+
+Finding out which zone is yours, and the wording and color of the line that says how long the windows hold, are only tested.
+
+**The screen:**
+- A row in the list of windows gets the "longest" mark exactly if its window is the first of the longest.
+- The Shared, Longest and Selected strips are drawn from just the minutes that their titles say. A system's strip is drawn from its own hours, in your zone.
+- A cell is solid exactly if all of its minutes are in the strip, and shaded exactly if only some are.
+- Adding or removing changes the set by the selected system alone, and a change to the set selects the longest window.
+
+These are about what the terminal library is asked to draw. That every row and strip does appear, where it lands under the day names, which row is highlighted, the search, and what each key does are only tested. That a selected row exists is checked at run time.
+
+**The copy:**
+- Each copy sends the clipboard one text, made afresh from the selected window and the set as they are then. Nothing else on the screen writes to the clipboard.
+- Its table has a row for each system, with that window in the system's local time beside its name.
+- A window in a system's local time is the same stretch of time, and lies within that system's hours.
+
+Writing a time as text, the heading, the zone labels, laying out the table and printing it when you quit are only tested. Nothing can check that your terminal took the text.
+
+The tests compare the windows with one slow model, and the screen and the clipboard with another, through generated sessions in zones far from UTC. They also run the built program on 100,000 systems.
 
 Zone rules are built into the program, apart from the machine's own, so rebuild it with a newer toolchain when a country changes its rules.
