@@ -53,6 +53,21 @@ test "the operator's zone is the machine's" {
   expect run_with_keys("auth\r") == 0 and Stdout.out.contains("Mon 07:00-Mon 11:00")
 }
 
+// Gives the machine a file for the zone `name`, with the rules that the program has for `rules_of`.
+fn install_zone(name: Str, rules_of: Str) {
+  Fs.files["/usr/share/zoneinfo/{name}"] = tzdata.tzif(rules_of) else panic("that's a zone")
+}
+
+test "a machine whose rules for its own zone are out of date is refused" {
+  // Vancouver kept Los Angeles's time until 2026.
+  install_zone("America/Vancouver", rules_of: "America/Los_Angeles")
+  Env.vars["TZ"] = "America/Vancouver"
+  Fs.files["systems.csv"] = copy "name,zone,hours\na,America/Vancouver,Sat 02:00-04:00".bytes
+  exit_code = run_with_keys("a\r")
+  expect not Stdout.out.contains("Sat 01:00-Sat 03:00")
+  expect exit_code == 2 and has_logged("--zone America/Vancouver")
+}
+
 test "--zone and --on choose the clocks" {
   Env.arguments = ["systems.csv", "--zone", "Asia/Kolkata", "--on", "2027-07-07"]
   expect run_with_keys("auth\r") == 0 and Stdout.out.contains("Mon 02:30-Mon 06:30")
