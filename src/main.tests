@@ -68,6 +68,43 @@ test "a machine whose rules for its own zone are out of date is refused" {
   expect exit_code == 2 and has_logged("--zone America/Vancouver")
 }
 
+// Some of these agree all year, some for part of it, and some never.
+table Place   | zone_name: Str {
+  vancouver   | "America/Vancouver"
+  los_angeles | "America/Los_Angeles"
+  phoenix     | "America/Phoenix"
+  tokyo       | "Asia/Tokyo"
+}
+
+fn Place.offset_at(self, moment: Moment) -> Int {
+  (tzdata.load(@zone_name) else panic("that's a zone")).offset_at(moment).seconds
+}
+
+test "a system in the operator's zone keeps its own hours, whatever rules the machine has" {
+  (home, machine_rules) = (each(Place.all), each(Place.all))
+  install_zone(home.zone_name, rules_of: machine_rules.zone_name)
+  if each(true, false) {
+    Env.vars["TZ"] = home.zone_name
+  } else {
+    Fs.files["/etc/localtime"] = Fs.files["/usr/share/zoneinfo/{home.zone_name}"]
+  }
+
+  // The machine has the right rules for the other zone, which therefore isn't the operator's.
+  install_zone("Asia/Kolkata", rules_of: "Asia/Kolkata")
+  rows = "b,Asia/Kolkata,never\na,{home.zone_name},Sat 02:00-04:00"
+  Fs.files["systems.csv"] = copy "name,zone,hours\n{rows}".bytes
+  date = each("2027-01-07", "2027-07-07")
+  Env.arguments = ["systems.csv", "--on", date]
+
+  exit_code = run_with_keys("a\r\t\r")
+  noon = samples.moment("{date}T12:00:00Z")
+  if home.offset_at(noon) == machine_rules.offset_at(noon) {
+    expect exit_code == 0 and printed_at_end().contains("window of 2h: Sat 02:00-Sat 04:00")
+  } else {
+    expect exit_code == 2 and has_logged("--zone {home.zone_name}")
+  }
+}
+
 test "--zone and --on choose the clocks" {
   Env.arguments = ["systems.csv", "--zone", "Asia/Kolkata", "--on", "2027-07-07"]
   expect run_with_keys("auth\r") == 0 and Stdout.out.contains("Mon 02:30-Mon 06:30")
