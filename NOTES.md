@@ -25,4 +25,5 @@
 - Names can't be blank, have control characters or differ only in case. A name of nothing but invisible characters counts as blank.
 - A system's hours may overlap, and those minutes count once. Hours that end as they start, such as `Sat 02:00-02:00`, are refused as ambiguous.
 - A date on which any zone in use or in the catalog isn't a whole number of minutes from UTC is refused.
+- Without `--zone`, the program refuses to start if the catalog has a system in the machine's own zone, and the machine's rules and the built-in ones give that zone different offsets at the moment that the clocks are read.
 - The exit code is 2 for a bad option, zone or catalog, 1 if there's no terminal, and 130 after Ctrl-C, which prints nothing.

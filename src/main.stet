@@ -44,6 +44,21 @@ fn operator_zone(name: Text?) -> zone.Zone {
   }
 }
 
+// The machine's zone has the machine's rules, and the catalog's zones have the built-in ones. If
+// they put one zone at two offsets, one of them is out of date, and there's no telling which.
+fn check_machine_zone(clock: ZoneClock, listed: Catalog) {
+  // The machine's zone has no name, so it's recognized by its file.
+  machine_file = system.time_zone()
+  offsets_by_zone = Map.of(listed.systems.values, each => (each.clock.name, each.clock.offset))
+  for name, offset in offsets_by_zone {
+    if offset != clock.offset and system.time_zone_named(name) == machine_file {
+      fail Failure {
+        message: "this machine and this program disagree about the time in {name}, so update the older one's rules, or use the program's with --zone {name}",
+      }
+    }
+  }
+}
+
 fn load(options: Options) -> Finder {
   // The operator's clock is read now, or with --on, at the start of that day in that same zone.
   claim if succeeds {
@@ -71,6 +86,7 @@ fn load(options: Options) -> Finder {
     fail Failure { message: "can't read the catalog: {e}" }
   }
 
+  if options.zone is none { check_machine_zone(clock, systems) }
   Finder.new(systems, clock)
 }
 
