@@ -23,6 +23,14 @@ test "Enter adds the best match, and clears the way for the next" {
   expect set_after("bdb\roq\r") == ["billing-db", "order-queue"]
 }
 
+test "typing a system's whole name adds that system, and not one like it" {
+  (other, wanted) =
+    each(("rack 1 row 12", "rack 12 row 1"), ("node-1", "node 1"), ("resume", "résumé"))
+  var operator = Operator.new(catalog: "name,zone,hours\n{other},UTC,never\n{wanted},UTC,never")
+  _ = operator.press("{wanted}\r")
+  expect operator.set() == [wanted]
+}
+
 test "the arrows choose another match, until more is typed" {
   expect set_after("bil{down}\r") == ["billing-web"]
   expect set_after("bil{down}l\r") == ["billing-db"]
