@@ -95,3 +95,31 @@ test "a search leaves out no match, however many there are" {
   catalog = parse_rows(List.filled_by(2000, number => "db-{number},UTC,never").join("\n"))
   expect catalog.search("") == catalog.systems.ids() and catalog.search("db").size == 2000
 }
+
+// With so few pieces, names often match each other.
+table Piece | letters: Str {
+  one       | "1"
+  two       | "2"
+  plain     | "e"
+  accented  | "é"
+  capital   | "D"
+  space     | " "
+  dash      | "-"
+}
+
+test "a whole name finds its own system first, and each other match once" (drawn: [[Piece; 3]; 8]) {
+  var names = Set<Text>()
+  for pieces in drawn {
+    letters = pieces.map(piece => piece.letters)
+    for order in [letters, letters.reversed()] { _ = names.add("n {order.join("")}".trim()) }
+  }
+
+  catalog = parse_rows(names.map(name => "{name},UTC,never").join("\n"))
+  for name in names {
+    for typed in [name, unicode.lower(name), "{name} "] {
+      offered = catalog.search(typed).map(id => catalog.systems.at(id).name)
+      matching = names.keys().filter(other => fuzzy.query(typed).score(other) is not none)
+      expect offered.first() == name and offered.sorted() == matching.sorted()
+    }
+  }
+}
