@@ -12,7 +12,11 @@ import ./week { Span }
 pub data System { name: Text, clock: ZoneClock, hours: List<Span> }
 
 // `names` repeats the systems' names in order, since that's the form that extra/fuzzy searches.
-pub type Catalog { pub readonly systems: IdMap<System>, names: List<Text> }
+pub type Catalog {
+  pub readonly systems: IdMap<System>,
+  names: List<Text>,
+  ids_by_name_key: Map<Text, Id<System>>,
+}
   claim @names.size == @systems.size()
   // So the system that a search gives is the one whose name matched.
   claim every at, name in @names { name == @systems.values[at].name }
@@ -81,7 +85,11 @@ pub fn Catalog.parse(text: Str, moment: Moment) -> Catalog {
   }
 
   if systems.size() == 0 { fail Invalid { line: 1, problem: :no_systems } }
-  Catalog { names: systems.values.map(system => system.name), systems }
+  Catalog {
+    names: systems.values.map(system => system.name),
+    ids_by_name_key: Map.of(systems.ids(), id => (unicode.name_key(systems.at(id).name), id)),
+    systems,
+  }
 }
 
 // Loading a zone is slow, so `clocks_by_zone` keeps those that earlier rows named.
@@ -121,5 +129,10 @@ fn cell(row: csv.Reader, column: Str) -> Text {
 
 // Returns the systems whose names have the typed letters in order, with the best match first.
 pub fn Catalog.search(self, typed: Str) -> List<Id<System>> {
-  fuzzy.query(typed).best_match_indexes(@names, @names.size).map(at => @systems.id_at(at))
+  ranked = fuzzy.query(typed).best_match_indexes(@names, @names.size).map(at => @systems.id_at(at))
+
+  // The ranking ignores accents and the order of words, so it can put another system above the one
+  // that was named in full. This sort is stable, and moves just that one to the front.
+  named = @ids_by_name_key.get(unicode.name_key(typed)) else return ranked
+  ranked.sorted_by(id => id != named)
 }
