@@ -16,6 +16,9 @@ pub const shift_tab = "\x1b[Z"
 pub const delete = "\x1b[3~"
 pub const escape = "\x1b"
 
+// What a terminal sends when this text is pasted.
+pub fn paste(text: Str) -> Text { "\x1b[200~{text}\x1b[201~" }
+
 pub data Operator { app: App, session: ui.Session }
 
 pub fn Operator.new(

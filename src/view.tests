@@ -1,4 +1,4 @@
-import ./operator { Operator, delete, down, escape, shift_tab, strip_of, up, window_rows }
+import ./operator { Operator, delete, down, escape, paste, shift_tab, strip_of, up, window_rows }
 import ./samples
 
 fn screen_after(keys: Str) -> tui.Frame {
@@ -167,6 +167,15 @@ test "a name can be typed wherever the focus is, and a removed system can come b
   expect set_after("auth\r\tqueue\r") == ["auth-gateway", "order-queue"]
   expect set_after("auth\roq\r{shift_tab}{delete}oq\r") == ["auth-gateway", "order-queue"]
   expect set_after("auth\r{shift_tab}{delete}{delete}Pay{escape}").is_empty()
+}
+
+test "a name can be pasted while the focus is on the windows" {
+  expect set_after("auth\r\t{paste("payroll")}\r") == ["auth-gateway", "payroll"]
+  expect ScreenIo.write never called
+}
+
+test "Esc clears the search while the focus is on the windows" {
+  expect screen_after("auth\rzz\t{escape}").text().contains("payroll")
 }
 
 test "the screen says how long the windows hold, and warns in their last week" {
