@@ -178,6 +178,35 @@ test "Esc clears the search while the focus is on the windows" {
   expect screen_after("auth\rzz\t{escape}").text().contains("payroll")
 }
 
+test "the search takes the same input wherever the focus is" {
+  input = each(
+    "l",
+    "é",
+    " ",
+    escape,
+    paste("ling"),
+    paste("ling\r\n"),
+    paste("ling\rdb\nweb\r\n\r\n"),
+    paste(" a\tb\x1b[2J\x07 "),
+  )
+  var in_search = Operator.new(), elsewhere = Operator.new()
+  _ = in_search.press("auth\rbil{input}")
+  _ = elsewhere.press("auth\rbil{each("\t", shift_tab)}{input}")
+  expect elsewhere.app.typed == in_search.app.typed
+  expect elsewhere.app.matches.size == in_search.app.matches.size
+  expect elsewhere.set() == ["auth-gateway"]
+
+  // So Enter adds the match.
+  if input != escape { expect elsewhere.session.focused_name() == "search" }
+}
+
+test "nothing reaches the search while a copy is shown" {
+  var operator = Operator.new()
+  _ = operator.press("auth\rzz\t\r{each("a", paste("a"))}")
+  _ = operator.press(escape)
+  expect operator.app.typed == "zz" and operator.session.focused_name() == "windows"
+}
+
 test "the screen says how long the windows hold, and warns in their last week" {
   expect screen_after("oq\r")
     .text()
