@@ -23,7 +23,8 @@ Without `--zone`, your zone is the machine's. The clocks are as they're set now,
 
 | Key | What it does |
 |-|-|
-| letters | Search, wherever the focus is. Esc clears the search. |
+| letters, or a paste | Search, wherever the focus is. |
+| Esc | Clears the search. |
 | Tab, Shift-Tab | Move between the search, the windows and the set. |
 | Up, Down | Choose a match, a window or a system. |
 | Enter | In the search, adds the match. In the windows, copies the window. |

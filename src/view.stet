@@ -31,16 +31,28 @@ pub fn show(edit app: App) {
   })
 
   ui.autofocus("search")
+  if not app.typed.is_empty() and ui.is_pressed(:escape, help: "clear") { app.typed.clear() }
   quit_key()
   if app.is_showing_copy { copy_dialog(edit app) }
 
-  // No letter is a shortcut, so a name can be typed wherever the focus is.
+  // No letter is a shortcut, so a name can be typed or pasted wherever the focus is.
   ui.on_event(event => {
-    :key(:char(char), :plain) = event else return false
-    app.typed.push_char(char)
+    match event {
+      :key(:char(char), :plain) => app.typed.push_char(char)
+      :paste(text) => app.typed.add(as_one_line(text))
+      else => return false
+    }
+
     ui.focus("search")
     true
   })
+}
+
+// Returns pasted text as the search box itself would take it.
+fn as_one_line(pasted: Str) -> Text {
+  var editor = tui.Editor.new([])
+  _ = editor.handle_event(:paste(pasted))
+  editor.text().trim_end_chars("\n").replace("\n", " ")
 }
 
 fn quit_key() {
@@ -62,7 +74,6 @@ fn search_panel(edit app: App) {
       app.add_selected()
     }
 
-    if not app.typed.is_empty() and ui.is_pressed(:escape, help: "clear") { app.typed.clear() }
     if ui.has_changed("typed", app.typed) { app.search() }
     match_list(edit app)
   })
