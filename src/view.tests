@@ -139,6 +139,17 @@ test "a narrow screen still has room to search" {
   expect operator.press("bweb").text().contains("billing-web")
 }
 
+test "a narrow screen still says which window is longest, and how long it is" {
+  var operator = Operator.new((60, 24))
+  expect window_rows(operator.press("bdb\r")).join(" ").contains("Sat 21:00-Mon 03:00 30h longest")
+}
+
+test "two long names that begin alike can be told apart" {
+  name = "payments.production.eu-west-1.example.com"
+  var operator = Operator.new(catalog: "name,zone,hours\n{name}-a,UTC,never\n{name}-b,UTC,never")
+  expect operator.press("\r\r\t").text().contains("{name}-b")
+}
+
 test "the selected system's name is in reverse, but not its strip" {
   expect ui.highlighted_text(screen_after("auth\roq\r{shift_tab}")).trim() == "order-queue"
 }
