@@ -150,6 +150,39 @@ test "two long names that begin alike can be told apart" {
   expect operator.press("\r\r\t").text().contains("{name}-b")
 }
 
+type Width = Int where 44 <= it <= 200
+type NameLength = Int where 1 <= it <= 60
+
+// A row may be wrapped anywhere, so this leaves out all spacing.
+fn expect_highlighted(frame: tui.Frame, text: Str) {
+  expect ui.highlighted_text(frame).words().list().join("") == text.replace(" ", "")
+}
+
+test "whatever Enter or Delete would act on is shown in full" (width: Width, length: NameLength) {
+  // There are more of each kind of row than fit, and the longest has the widest length there is.
+  stem = each("x", "東").repeat(length).first_bytes(length + 2)
+  names = List.filled_by(8, number => "{stem}-{number}")
+  allowed = "Mon 00:01-Fri 04:20; Sat-Sun 01:00-02:30; Sat-Sun 05:00-05:05; Sat-Sun 22:00-23:00"
+  rows = names.map(name => "{name},UTC,{allowed}")
+  var operator = Operator.new((width, 24), catalog: "name,zone,hours\n{rows.join("\n")}")
+
+  for at, name in names {
+    expect_highlighted(operator.press(if at > 0 { down } else { "" }), name)
+  }
+
+  _ = operator.press("\r".repeat(names.size))
+  expect_highlighted(operator.press("\t"), "Mon 00:01-Fri 04:20 100h 19m longest")
+  for day in ["Sat", "Sun"] {
+    expect_highlighted(operator.press(down), "{day} 01:00-{day} 02:30 1h 30m")
+    expect_highlighted(operator.press(down), "{day} 05:00-{day} 05:05 5m")
+    expect_highlighted(operator.press(down), "{day} 22:00-{day} 23:00 1h")
+  }
+
+  for at, name in operator.set().reversed() {
+    expect_highlighted(operator.press(if at > 0 { up } else { "\t" }), name)
+  }
+}
+
 test "the selected system's name is in reverse, but not its strip" {
   expect ui.highlighted_text(screen_after("auth\roq\r{shift_tab}")).trim() == "order-queue"
 }
