@@ -18,6 +18,7 @@
 - Windows are listed by when they start, from Monday 00:00. If several tie for the longest, the first is marked.
 - Each change to the set selects the longest window.
 - After a system is removed, the one below it is highlighted, or the one above if it was the last.
+- A long name is cut short unless it's highlighted. On a screen of 44 by 24 or more, each window's times, length and mark are shown in full, on two lines if need be.
 - The search leaves out systems that are already in the set. It ignores case unless a capital is typed. A match whose whole name was typed comes first. With nothing typed, it lists the catalog in order.
 - The line that says until when the windows hold turns red if that's within seven days.
 - The clocks are read once, at the start. The set isn't saved.

@@ -87,8 +87,9 @@ fn match_list(edit app: App) {
   count = app.matches.size
   app.selected_match = ui.list("matches", count, app.selected_match, takes_focus: false, row => {
     name = app.finder.catalog.systems.at(app.matches[row]).name
-    ui.column(style: styles.list_row(row == app.selected_match, has_focus), () => {
-      ui.styled_text(highlight(name, query), wraps: false)
+    is_selected = row == app.selected_match
+    ui.column(style: styles.list_row(is_selected, has_focus), () => {
+      ui.styled_text(highlight(name, query), wraps: is_selected)
     })
   })
 }
@@ -102,9 +103,9 @@ fn highlight(name: Str, query: fuzzy.Query) -> List<tui.Run> {
 
 fn windows_panel(edit app: App) {
   // Each row is drawn from the finder's own windows.
-  claim before window_row(windows, _) { windows == old app.finder.windows }
+  claim before window_row(windows, _, _) { windows == old app.finder.windows }
 
-  ui.panel("Shared windows", width: :fill, height: :fill, () => {
+  ui.panel("Shared windows", width: :fill, height: :fill, () => ui.with_size((width, _) => {
     if app.finder.chosen.is_empty() { return hint("Add a system to see its windows.") }
     if app.finder.windows.is_empty() {
       return hint("No minute is allowed by every system. Tab to the set, and remove one.")
@@ -112,17 +113,20 @@ fn windows_panel(edit app: App) {
 
     has_focus = ui.has_focus("windows")
     selected = ui.list("windows", app.finder.windows.size, app.selected_window, row => {
-      ui.row(gap: 1, style: styles.list_row(row == app.selected_window, has_focus), () => {
-        window_row(app.finder.windows, row)
+      ui.column(style: styles.list_row(row == app.selected_window, has_focus), () => {
+        window_row(app.finder.windows, row, is_on_one_line: width >= window_row_columns)
       })
     })
 
     app.select_window(selected)
     if ui.is_pressed(:enter, help: "copy local times") { send_copy(edit app) }
-  })
+  }))
 }
 
-fn window_row(windows: [Span], row: Size) {
+// The width of "Mon 00:01-Fri 04:20 100h 19m  longest", and the list's scrollbar.
+const window_row_columns = 38
+
+fn window_row(windows: [Span], row: Size, is_on_one_line: Bool) {
   require row < windows.size
 
   // The row shows its own window, and has the mark exactly if that is the longest.
@@ -130,9 +134,13 @@ fn window_row(windows: [Span], row: Size) {
   claim (longest_mark called) == is_first_longest(windows, row)
 
   window = windows[row]
-  ui.label(hours.format_span(window), width: :fixed(19))
-  ui.label(hours.format_length(window.length), align: :right, width: :fixed(8))
-  if row == runs.find_longest(windows) { longest_mark() }
+  times = hours.format_span(window)
+  if not is_on_one_line { ui.label(times) }
+  ui.row(gap: 1, () => {
+    if is_on_one_line { ui.label(times, width: :fixed(19)) }
+    ui.label(hours.format_length(window.length), align: :right, width: :fixed(8))
+    if row == runs.find_longest(windows) { longest_mark() }
+  })
 }
 
 fn longest_mark() { ui.label(" longest", style: styles.longest) }

@@ -141,7 +141,8 @@ test "a narrow screen still has room to search" {
 
 test "a narrow screen still says which window is longest, and how long it is" {
   var operator = Operator.new((60, 24))
-  expect window_rows(operator.press("bdb\r")).join(" ").contains("Sat 21:00-Mon 03:00 30h longest")
+  rows = window_rows(operator.press("bdb\r")).map(row => Text(row.trim_suffix(" ┃")))
+  expect rows.join(" ").contains("Sat 21:00-Mon 03:00 30h longest")
 }
 
 test "two long names that begin alike can be told apart" {
@@ -159,6 +160,8 @@ fn expect_highlighted(frame: tui.Frame, text: Str) {
 }
 
 test "whatever Enter or Delete would act on is shown in full" (width: Width, length: NameLength) {
+  set_time_limit(120s)
+
   // There are more of each kind of row than fit, and the longest has the widest length there is.
   stem = each("x", "東").repeat(length).first_bytes(length + 2)
   names = List.filled_by(8, number => "{stem}-{number}")

@@ -37,7 +37,7 @@ pub fn show(edit app: App) {
 // The longest window has a row of its own, so that it stands out without color too.
 fn window_strips(app: App, layout: Layout) {
   // Each strip has just the minutes that its title promises.
-  claim before Layout.strip_row(_, title, drawn, _, _) {
+  claim before Layout.strip_row(_, title, drawn, _, _, _) {
     finder = app.finder
     every minute in 0..minutes_per_week {
       drawn.allows(minute) == match title {
@@ -66,7 +66,7 @@ fn schedule_of(window: Span?) -> Schedule {
 
 fn member_strips(edit app: App, layout: Layout) {
   // Beside a system's name are its own hours, on the operator's clock.
-  claim before Layout.strip_row(_, title, drawn, _, _) {
+  claim before Layout.strip_row(_, title, drawn, _, _, _) {
     finder = old app.finder
     any id in finder.chosen {
       system = finder.catalog.systems.at(id)
@@ -81,8 +81,14 @@ fn member_strips(edit app: App, layout: Layout) {
   has_focus = ui.has_focus("set")
   app.selected_member = ui.list("set", app.finder.chosen.size, app.selected_member, position => {
     system = app.finder.member(position)
-    title_style = styles.list_row(position == app.selected_member, has_focus)
-    layout.strip_row(system.name, hours_on(app.finder.clock, system), styles.member, title_style)
+    is_selected = position == app.selected_member
+    layout.strip_row(
+      system.name,
+      hours_on(app.finder.clock, system),
+      styles.member,
+      title_style: styles.list_row(is_selected, has_focus),
+      shows_whole_title: is_selected,
+    )
   })
 
   if ui.is_pressed(:delete, help: "remove") or ui.is_pressed(:backspace) { app.remove_selected() }
@@ -112,14 +118,19 @@ fn Layout.strip_row(
   allowed: Schedule,
   style: Style,
   title_style: Style = Style {},
+  shows_whole_title: Bool = false,
 ) {
   claim before draw_strip(_, drawn, cell_minutes, _) {
     identical(drawn, allowed) and cell_minutes == @cell_minutes
   }
 
+  short_title = tui.truncate(title, max(@title_columns - 1, 0))
+  is_title_above = shows_whole_title and short_title != title
+  if is_title_above { ui.text(title, style: title_style) }
+
   ui.row(height: :fixed(1), () => {
     ui.label(
-      tui.truncate(title, max(@title_columns - 1, 0)),
+      if is_title_above { "" } else { short_title },
       style: title_style,
       width: :fixed(@title_columns),
     )
