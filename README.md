@@ -54,10 +54,10 @@ Reading the names, zones and hours from the catalog is only tested.
 
 **The clocks,** given each zone's rules:
 - Your clock and every system's are read at one moment: now, or the start of the `--on` day in your zone.
-- Each has its zone's exact offset, from that moment until its next change.
+- Each has its zone's exact offset, from that moment until its next change. With `--zone`, yours is the zone that you gave.
 - The change that's found for the set is the first one in your zone or in that of a system in the set.
 
-Finding out which zone is yours, and the wording and color of the line that says how long the windows hold, are only tested.
+Finding the machine's zone, comparing its rules with the built-in ones, and the wording and color of the line that says how long the windows hold, are only tested.
 
 **The screen:**
 - A row in the list of windows gets the "longest" mark exactly if its window is the first of the longest.

@@ -101,7 +101,11 @@ fn parse_system(
   proved require are_set_at(clocks_by_zone, moment)
 
   claim are_set_at(clocks_by_zone, moment)
-  claim if succeeds { is_set_at(result.clock, moment) }
+
+  // The clock is that of this row's zone, whichever zones came before it.
+  claim if succeeds {
+    result.clock.name == cell(row, "zone") and is_set_at(result.clock, moment)
+  }
 
   name = cell(row, "name")
   if looks_blank(name) or name.chars.any(char => char.is_unsafe_to_print()) {

@@ -34,6 +34,10 @@ const time_to_stop = 5s
 type Failure { message: LogLine }
 
 fn operator_zone(name: Text?) -> zone.Zone {
+  claim if succeeds and name is some(given) {
+    tzdata.load(given) is some(rules) and identical(result, rules)
+  }
+
   if name is some(given) {
     return tzdata.load(given)
       else fail Failure { message: "{given} isn't a time zone, such as Europe/Berlin or UTC" }
@@ -69,6 +73,11 @@ fn load(options: Options) -> Finder {
       } else {
         last Clock.now returned now and result.clock.read_at == now
       }
+  }
+
+  // With --zone, it's the clock of the zone that was given.
+  claim if succeeds and options.zone is some(name) {
+    result.clock.name == name and is_set_at(result.clock, result.clock.read_at)
   }
 
   // Every system's clock is read at that same moment.
