@@ -69,6 +69,45 @@ test "a span reads back as it was written" (span: Span) {
   expect parse(format_span(span)) == [expected]
 }
 
+type Weekday = Int where 0 <= it < 7
+type DayMinute = Int where 0 <= it < 1440
+
+// Nothing is proved about reading hours, and a slip there would give wrong windows that look right.
+test "hours on a range of days allow just the minutes that README.md says" (
+  first: Weekday,
+  last: Weekday,
+  from: DayMinute,
+  last_minute: DayMinute,
+) {
+  to = last_minute + 1
+  names = ["Mon", "Tue", "Wed", "Thu", "Fri", "Sat", "Sun"]
+  times = [from, to].map(minutes => "{minutes / 60}:{(minutes % 60).zero_pad(2)}")
+  text = "{names[first]}-{names[last]} {times.join("-")}"
+  if from == to {
+    expect parse(text) fails :ends_at_start
+    return
+  }
+
+  is_listed = List.filled_by(7, day => if first <= last {
+    first <= day <= last
+  } else {
+    not last < day < first
+  })
+
+  spans = parse(text)
+  for day in 0..7 {
+    for time in 0..1440 {
+      is_allowed = if from < to {
+        is_listed[day] and from <= time < to
+      } else {
+        (is_listed[day] and from <= time) or (is_listed[(day + 6) % 7] and time < to)
+      }
+
+      expect spans.any(span => span.covers(day * 1440 + time)) == is_allowed
+    }
+  }
+}
+
 test "no text causes a panic" (text: Text) {
   _ = parse(text) catch _ { return }
 }
