@@ -30,6 +30,12 @@ test "a file needs its columns and a system" {
   expect parse_rows("") fails Invalid { problem: :no_systems, .. }
 }
 
+test "a bad header is refused with its own line, after any blank ones" {
+  blanks = each(0..3)
+  text = "\n".repeat(blanks) + each("name,zone\na,UTC", "name,zone,hours\n\n")
+  expect refusal(text).starts_with("line {blanks + 1}:")
+}
+
 test "a bad row is refused, with its line" {
   expect parse_rows("a,UTC,never\n\nb,Mars/Base,never") fails Invalid {
     line: 4,
