@@ -65,8 +65,11 @@ pub fn Catalog.parse(text: Str, moment: Moment) -> Catalog {
 
   var rows = csv.named_reader(text, ',')
   rows.rename_columns(column => column.trim().lower_ascii())
+  header_line = rows.line
   for column in columns {
-    if not rows.names.has(column) { fail Invalid { line: 1, problem: :missing_column(column) } }
+    if not rows.names.has(column) {
+      fail Invalid { line: header_line, problem: :missing_column(column) }
+    }
   }
 
   var systems = IdMap.new<System>(), lines_by_name = Map<Text, Size>()
@@ -84,7 +87,7 @@ pub fn Catalog.parse(text: Str, moment: Moment) -> Catalog {
     _ = systems.add(system)
   }
 
-  if systems.size() == 0 { fail Invalid { line: 1, problem: :no_systems } }
+  if systems.size() == 0 { fail Invalid { line: header_line, problem: :no_systems } }
   Catalog {
     names: systems.values.map(system => system.name),
     ids_by_name_key: Map.of(systems.ids(), id => (unicode.name_key(systems.at(id).name), id)),
