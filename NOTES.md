@@ -2,6 +2,9 @@
 
 ## Open questions about the spec
 - **What happens when clocks change?** The spec's week is a circle of fixed length, and converting never changes a schedule's total. Neither is true of a real week in which daylight saving starts or ends. So the finder takes every zone's offset at one moment, and says until when its answer holds: the next clock change in the operator's zone or in that of a system in the set. It doesn't look for a slot that holds all year.
+- **Should a window be offered if the clocks change before it next comes around?** It is, with the red line as a warning. With the sample's auth-gateway and order-queue, `--zone UTC --on 2027-03-13` copies Sun 22:00-Mon 02:00 as valid until Sun 07:00. On that Sunday, auth-gateway doesn't allow its last hour. Such a window could be marked, or its copy refused.
+- **Should `Sat 22:00-Sat 02:00` be refused?** It's read as 148 hours, until the next Saturday, but it could be a slip for `Sat 22:00-Sun 02:00`. Refusing it would mean writing such a stretch in two parts.
+- **Do sets reach about 1,000 systems?** The copy is then over 75 KB, which many terminals drop without a word, leaving the old clipboard. It's still shown, and printed on quitting. The program could warn, or save it to a file.
 - **Where do the systems come from?** The spec doesn't say. They're read from a CSV file that's named on the command line.
 
 ## Rules that must always hold
@@ -18,11 +21,11 @@
 - Windows are listed by when they start, from Monday 00:00. If several tie for the longest, the first is marked.
 - Each change to the set selects the longest window.
 - After a system is removed, the one below it is highlighted, or the one above if it was the last.
-- A long name is cut short unless it's highlighted. On a screen of 44 by 24 or more, each window's times, length and mark are shown in full, on two lines if need be.
+- A long name is cut short unless it's highlighted. On a screen of 44 by 24 or more, each window's times, length and mark are shown in full, on two lines if need be. On a screen of under 16 rows, the set may be out of sight.
 - The search leaves out systems that are already in the set. It ignores case unless a capital is typed. A match whose whole name was typed comes first. With nothing typed, it lists the catalog in order.
 - The line that says until when the windows hold turns red if that's within seven days.
 - The clocks are read once, at the start. The set isn't saved.
-- One bad row refuses the whole catalog, with its line number. So does a catalog with no systems. Other columns are ignored.
+- One bad row refuses the whole catalog, with its line number. So does a catalog with no systems. Other columns are ignored, but no two columns can have the same heading.
 - Names can't be blank, have control characters or differ only in case. A name of nothing but invisible characters counts as blank.
 - A system's hours may overlap, and those minutes count once. Hours that end as they start, such as `Sat 02:00-02:00`, are refused as ambiguous.
 - A date on which any zone in use or in the catalog isn't a whole number of minutes from UTC is refused.

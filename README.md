@@ -76,4 +76,4 @@ Writing a time as text, the heading, the zone labels, laying out the table and p
 
 The tests compare the windows with one slow model, and the screen and the clipboard with another, through generated sessions in zones far from UTC. They also run the built program on 100,000 systems.
 
-Zone rules are built into the program, apart from the machine's own, so rebuild it with a newer toolchain when a country changes its rules.
+Zone rules are built into the program, apart from the machine's own, so rebuild it with a newer toolchain when a country changes its rules. If the catalog has a system in the machine's zone, and the two sets of rules put that zone at different times, the program says so and doesn't start without `--zone`.
