@@ -29,6 +29,17 @@ test "hours that only touch share nothing" {
   expect finder_with(["a,UTC,Sun 22:00-24:00", "b,UTC,Mon 00:00-02:00"]).windows.is_empty()
 }
 
+test "hours may go overnight, end later on their own day, or take most of a week" {
+  (allowed, length) = each(
+    ("Sat 22:00-02:00", 4),
+    ("Sat 02:00-Sat 22:00", 20),
+    ("Sat 22:00-Sat 24:00", 2),
+    ("Sat 22:00-Fri 02:00", 124),
+    ("Sat 22:00-Mon 00:00; Mon 00:00-Sat 02:00", 148),
+  )
+  expect finder_with(["a,UTC,{allowed}"]).windows.map(window => window.length) == [length * 60]
+}
+
 test "removing a system widens the windows, and an empty set has none" {
   var finder = finder_with([tokyo, new_york])
   finder.remove(1)

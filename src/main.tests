@@ -149,6 +149,14 @@ test "a catalog that's bad or missing is reported" {
   expect run_with_keys("") == 2 and has_logged("no such file")
 }
 
+test "hours that end earlier on the day that they start are refused, with what to write" {
+  allowed = each("Tue 01:00-02:00; Sat 22:00-Sat 02:00", "Sat 22:00-Sat 00:00")
+  Fs.files["systems.csv"] = copy "name,zone,hours\na,UTC,never\nb,UTC,{allowed}".bytes
+  expect run_with_keys("") == 2 and has_logged("line 3: ")
+  expect has_logged("name the next day if you meant overnight")
+  expect has_logged("two parts if you meant most of a week")
+}
+
 test "a bad option is refused" {
   Env.arguments = each(["systems.csv", "--on", "2027-02-30"], ["systems.csv", "--zoen", "UTC"])
   expect run_with_keys("") == 2 and has_logged("--help")
