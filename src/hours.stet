@@ -3,6 +3,9 @@ import ./week { Length, Minute, Span, minutes_per_day, minutes_per_week, whole_w
 
 pub const day_names: [Str; 7] = ["Mon", "Tue", "Wed", "Thu", "Fri", "Sat", "Sun"]
 
+// A position in `day_names`.
+type Day = Int where 0 <= it < 7
+
 // Minutes since midnight. 24:00 is the end of the day.
 type TimeOfDay = Int where 0 <= it <= minutes_per_day
 
@@ -40,7 +43,7 @@ fn parse_entry(entry: Str) -> List<Span> {
     }
     [end_day, time] => {
       [day] = days else fail Problem.end_day_of_many
-      wrap((parse_day(end_day) - day) * minutes_per_day + parse_time(time) - from)
+      minutes_between(day, from, parse_day(end_day), parse_time(time))
     }
     else => fail Problem.bad_shape
   }
@@ -50,8 +53,21 @@ fn parse_entry(entry: Str) -> List<Span> {
   days.map(day => Span { start: day * minutes_per_day + from, length })
 }
 
+// How long a stretch that names the day of its end lasts.
+fn minutes_between(day: Day, from: TimeOfDay, end_day: Day, to: TimeOfDay) -> Minute {
+  // A stretch that names the same day at both ends never runs past that day.
+  claim if succeeds and end_day == day { from + result <= minutes_per_day }
+
+  // Every other stretch is accepted, and ends when it says.
+  claim if end_day != day or from <= to {
+    succeeds and wrap(day * minutes_per_day + from + result) == wrap(end_day * minutes_per_day + to)
+  }
+
+  wrap((end_day - day) * minutes_per_day + to - from)
+}
+
 // Reads "daily", "Sat" or a range such as "Fri-Mon".
-fn parse_days(text: Str) -> List<Size> {
+fn parse_days(text: Str) -> List<Day> {
   if text.equals_no_case_ascii("daily") { return [0, 1, 2, 3, 4, 5, 6] }
   (first_text, last_text) = text.cut('-')
   first = parse_day(first_text)
@@ -59,7 +75,7 @@ fn parse_days(text: Str) -> List<Size> {
   List.filled_by((last - first).floor_mod(7) + 1, step => (first + step) % 7)
 }
 
-fn parse_day(text: Str) -> Size {
+fn parse_day(text: Str) -> Day {
   day_names.find_where(name => name.equals_no_case_ascii(text)) else fail Problem.bad_day
 }
 

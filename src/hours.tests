@@ -108,6 +108,22 @@ test "hours on a range of days allow just the minutes that README.md says" (
   }
 }
 
+test "hours that name one day at both ends stay within that day, however it's written" (
+  day: Weekday,
+  from: DayMinute,
+  to: DayMinute,
+) {
+  name = day_names[day]
+  (start_day, end_day) = each((name, name), (name.upper_ascii(), name), ("{name}-{name}", name))
+  text = "{start_day} {format_time(from)}-{end_day} {format_time(to)}"
+  spans: List<Span>? = parse(text) catch _ { none }
+  if from < to {
+    expect spans == [Span { start: day * 1440 + from, length: to - from }]
+  } else {
+    expect spans is none
+  }
+}
+
 test "no text causes a panic" (text: Text) {
   _ = parse(text) catch _ { return }
 }
