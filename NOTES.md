@@ -3,7 +3,6 @@
 ## Open questions about the spec
 - **What happens when clocks change?** The spec's week is a circle of fixed length, and converting never changes a schedule's total. Neither is true of a real week in which daylight saving starts or ends. So the finder takes every zone's offset at one moment, and says until when its answer holds: the next clock change in the operator's zone or in that of a system in the set. It doesn't look for a slot that holds all year.
 - **Should a window be offered if the clocks change before it next comes around?** It is, with the red line as a warning. With the sample's auth-gateway and order-queue, `--zone UTC --on 2027-03-13` copies Sun 22:00-Mon 02:00 as valid until Sun 07:00. On that Sunday, auth-gateway doesn't allow its last hour. Such a window could be marked, or its copy refused.
-- **Should `Sat 22:00-Sat 02:00` be refused?** It's read as 148 hours, until the next Saturday, but it could be a slip for `Sat 22:00-Sun 02:00`. Refusing it would mean writing such a stretch in two parts.
 - **Do sets reach about 1,000 systems?** The copy is then over 75 KB, which many terminals drop without a word, leaving the old clipboard. It's still shown, and printed on quitting. The program could warn, or save it to a file.
 - **Where do the systems come from?** The spec doesn't say. They're read from a CSV file that's named on the command line.
 
@@ -15,6 +14,7 @@
 5. The window that's marked as the longest is the longest.
 6. The local times that I copy out are the window that I chose, and lie within each system's own hours.
 7. Every system in my set is in the catalog, and is in the set only once.
+8. A stretch that names the same day at both ends is never read as running into the next week.
 
 ## Other rules
 - An empty set has no windows, and not the whole week.

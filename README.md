@@ -43,6 +43,8 @@ It's a CSV file with the columns `name`, `zone` and `hours`. A zone is an IANA n
 | `Mon-Fri 21:00-23:30`, `daily 01:00-07:00` | Starting on each of those days. |
 | `Fri 18:00-Mon 06:00` | One stretch over several days. |
 
+A stretch that ends earlier on the day that it starts, such as `Sat 22:00-Sat 02:00`, is refused. For one night, write `Sat 22:00-Sun 02:00`. For most of a week, write two parts, as in `Sat 22:00-Mon 00:00; Mon 00:00-Sat 02:00`.
+
 ## What's proved
 **The windows,** given each system's hours and each zone's offset from UTC:
 - A minute is in a window exactly when the set isn't empty and every system in it allows that minute.
@@ -50,7 +52,7 @@ It's a CSV file with the columns `name`, `zone` and `hours`. A zone is an IANA n
 - Converting a system's hours to your zone keeps their total.
 - Every system in the set is in the catalog, and in the set once. Removing one takes no shared minute from the rest.
 
-Reading the names, zones and hours from the catalog is only tested.
+**The catalog,** given the days and times that a stretch names: one with the same day at both ends never runs past that day. Reading those days and times from the text, the rest of the hours, and the names and zones, is only tested.
 
 **The clocks,** given each zone's rules:
 - Your clock and every system's are read at one moment: now, or the start of the `--on` day in your zone.

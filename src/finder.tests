@@ -118,6 +118,14 @@ fn model_windows(systems: [Sample], operator: Place) -> List<Span> {
   found.sorted_by(span => span.start)
 }
 
+// A stretch that comes around to the day that it started has to be written in two parts.
+fn as_written(span: Span) -> Text {
+  if span.start % 1440 + span.length < 10_080 { return hours.format_span(span) }
+  first = Span { start: span.start, length: 1440 }
+  rest = Span { start: first.end(), length: span.length - 1440 }
+  "{hours.format_span(first)};{hours.format_span(rest)}"
+}
+
 test "the windows agree with a slow model, from a catalog's text" (
   systems: [Sample; 3],
   operator: Place,
@@ -126,11 +134,7 @@ test "the windows agree with a slow model, from a catalog's text" (
   for at, sample in systems {
     // "all week" can't be one of several entries.
     is_always = sample.spans.any(span => span.length == minutes_per_week)
-    text = if is_always {
-      "all week"
-    } else {
-      sample.spans.map(span => hours.format_span(span)).join(";")
-    }
+    text = if is_always { "all week" } else { sample.spans.map(span => as_written(span)).join(";") }
 
     rows.push("system {at},{sample.place.zone_name},{text}")
   }

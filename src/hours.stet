@@ -15,6 +15,7 @@ pub table Problem | message: LogLine {
   bad_time        | "a time is from 00:00 to 24:00"
   starts_at_24    | "hours can't start at 24:00, so write 00:00 of the next day"
   ends_at_start   | "hours can't end as they start, so write 00:00-24:00, all week or never"
+  runs_backwards  | "hours can't end earlier on the day that they start, so name the next day if you meant overnight, or write them in two parts if you meant most of a week"
   end_day_of_many | "only hours that start on a single day can name the day that they end"
 }
 
@@ -63,6 +64,7 @@ fn minutes_between(day: Day, from: TimeOfDay, end_day: Day, to: TimeOfDay) -> Mi
     succeeds and wrap(day * minutes_per_day + from + result) == wrap(end_day * minutes_per_day + to)
   }
 
+  if end_day == day and to < from { fail Problem.runs_backwards }
   wrap((end_day - day) * minutes_per_day + to - from)
 }
 

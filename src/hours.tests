@@ -48,6 +48,7 @@ test "a time that no clock shows is refused" {
 test "hours that could mean two things are refused" {
   expect parse("Sat 02:00-02:00") fails :ends_at_start
   expect parse("Sat 02:00-Sat 02:00") fails :ends_at_start
+  expect parse("Sat 22:00-Sat {each("00:00", "02:00", "21:59")}") fails :runs_backwards
   expect parse("Sat 24:00-02:00") fails :starts_at_24
   expect parse("Mon-Fri 02:00-Sat 02:00") fails :end_day_of_many
 }
@@ -64,9 +65,14 @@ test "every minute is written as the calendar has it" {
   }
 }
 
-test "a span reads back as it was written" (span: Span) {
-  expected = if span.length == minutes_per_week { whole_week } else { span }
-  expect parse(format_span(span)) == [expected]
+test "a span reads back as it was written, unless it comes around to its own day" (span: Span) {
+  if span.length == minutes_per_week {
+    expect parse(format_span(span)) == [whole_week]
+  } else if span.start % 1440 + span.length >= minutes_per_week {
+    expect parse(format_span(span)) fails :runs_backwards
+  } else {
+    expect parse(format_span(span)) == [span]
+  }
 }
 
 type Weekday = Int where 0 <= it < 7
