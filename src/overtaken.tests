@@ -1,0 +1,129 @@
+// Windows whose next turn ends after a clock change: their marks, and the warning in their copies.
+import extra/term_ui as ui
+import extra/tui
+import ./operator { Operator, delete, down, shift_tab, single_spaced, up, window_rows }
+import ./samples { moment }
+
+const warning = "Warning: the clocks change before this window next ends. Check its times."
+
+const legend =
+  "! = the clocks change before the window next ends. A later --on day shows the new times."
+
+// New York's clocks change on 2027-03-14 at 07:00 UTC, and Tokyo's never do.
+const gateway_and_queue = """
+  name,zone,hours
+  auth-gateway,America/New_York,Sun 17:00-21:00; Tue-Thu 15:00-17:00
+  order-queue,Asia/Tokyo,Mon 06:00-12:00; Wed-Thu 04:00-07:00
+  """
+
+// Both systems are in the set, and the focus is on the windows.
+fn operator_on(date: Str) -> Operator {
+  var operator = Operator.new(now: moment("{date}T00:00:00Z"), catalog: gateway_and_queue)
+  _ = operator.press("auth\roq\r\t")
+  operator
+}
+
+fn rows_for(zone_and_hours: Str, now: Str, zone_name: Str = "UTC") -> List<Text> {
+  catalog = "name,zone,hours\na,{zone_and_hours}"
+  var operator = Operator.new(now: moment(now), zone_name: zone_name, catalog: catalog)
+  window_rows(operator.press("a\r"))
+}
+
+fn has_legend(frame: tui.Frame) -> Bool { single_spaced(frame.text()).contains(legend) }
+
+test "an overtaken window is marked, and its copy has a warning" {
+  var operator = operator_on("2027-03-13")
+  frame = operator.press("")
+  expect window_rows(frame)
+    == ["Tue 20:00-Tue 22:00 2h!", "Wed 20:00-Wed 22:00 2h!", "Sun 22:00-Mon 02:00 4h! longest"]
+  expect has_legend(frame)
+
+  _ = operator.press("\r")
+  expect operator.app.copied == """
+    Weekly window of 4h: Sun 22:00-Mon 02:00 (UTC)
+    Valid 2027-03-13 00:00 to 2027-03-14 07:00 (clocks change: America/New_York)
+    Warning: the clocks change before this window next ends. Check its times.
+
+    Sun 17:00-Sun 21:00  auth-gateway  America/New_York, UTC-05:00
+    Mon 07:00-Mon 11:00  order-queue   Asia/Tokyo, UTC+09:00
+
+    """
+}
+
+test "the marks and the warning go with the system whose clock changes" {
+  var operator = operator_on("2027-03-13")
+  frame = operator.press("\r\r\t{up}{delete}")
+  expect window_rows(frame).size == 3 and not frame.text().contains("!")
+  _ = operator.press("{shift_tab}\r")
+  expect operator.app.copied.contains("(no clock change is due)\n\n")
+}
+
+test "a window that comes around before the change has no mark and no warning" {
+  var operator = operator_on("2027-03-10")
+  expect window_rows(operator.press("")).map(row => row.contains("!")) == [true, false, true]
+  _ = operator.press("{up}\r")
+  expect operator.app.copied.contains("Wed 20:00-Wed 22:00 (UTC)")
+  expect not operator.app.copied.contains(warning)
+}
+
+test "a window that's under way counts from its following start" {
+  var on_monday = operator_on("2027-03-08"), on_sunday = operator_on("2027-03-07")
+  expect window_rows(on_monday.press("")).map(row => row.contains("!")) == [false, false, true]
+  expect not on_sunday.press("").text().contains("!")
+}
+
+test "a later day shows the new times, with no marks" {
+  var operator = operator_on("2027-03-15")
+  frame = operator.press("")
+  expect window_rows(frame)
+    == ["Tue 19:00-Tue 21:00 2h", "Wed 19:00-Wed 21:00 2h", "Sun 21:00-Mon 01:00 4h longest"]
+  expect not has_legend(frame)
+}
+
+test "a window may end exactly at the change, and all week is never overtaken" {
+  (allowed, row) = each(
+    ("Sun 00:00-02:00", "Sun 05:00-Sun 07:00 2h longest"),
+    ("Sun 00:00-02:01", "Sun 05:00-Sun 07:01 2h 1m! longest"),
+    ("all week", "all week 168h longest"),
+    ("daily 00:00-24:00", "all week 168h longest"),
+  )
+  expect rows_for("America/New_York,{allowed}", "2027-03-13T00:00:00Z") == [row]
+}
+
+test "the operator's own clock counts too" {
+  expect rows_for(
+    "UTC,Sat 00:00-01:00; Sun 10:00-12:00",
+    "2027-03-27T00:00:00+01:00",
+    "Europe/Berlin",
+  ) == ["Sat 01:00-Sat 02:00 1h", "Sun 11:00-Sun 13:00 2h! longest"]
+}
+
+test "a window that starts just as the clocks are read isn't under way, but is a second later" {
+  (time, row) = each(
+    ("00:00:00", "Sat 00:00-Sat 02:00 2h longest"),
+    ("00:00:01", "Sat 00:00-Sat 02:00 2h! longest"),
+  )
+  expect rows_for("Europe/Berlin,Sat 00:00-02:00", "2027-03-27T{time}+01:00", "Europe/Berlin")
+    == [row]
+}
+
+test "a long window can be overtaken by a change that's more than a week away" {
+  expect rows_for("America/New_York,Mon 00:00-Sun 12:00", "2027-03-02T00:00:00Z")
+    == ["Mon 05:00-Sun 17:00 156h! longest"]
+}
+
+test "the marks and what they mean can be read in full from 44 by 24 up" {
+  // There are more windows than fit, and the longest has the widest length there is.
+  allowed = "Mon 00:01-Fri 04:20; Sat-Sun 01:00-02:30; Sat-Sun 05:00-05:05; Sat-Sun 12:00-13:00; Sat-Sun 22:00-23:00"
+  catalog = "name,zone,hours\na,America/North_Dakota/New_Salem,{allowed}"
+  var operator =
+    Operator.new((each(44..=120), 24), now: moment("2027-03-13T00:00:00Z"), catalog: catalog)
+  frame = operator.press("a\r\t")
+  expect single_spaced(ui.highlighted_text(frame)) == "Mon 06:01-Fri 10:20 100h 19m! longest"
+  expect has_legend(frame)
+
+  // The legend stays, though this window has no mark.
+  next_frame = operator.press(down)
+  expect single_spaced(ui.highlighted_text(next_frame)) == "Sat 07:00-Sat 08:30 1h 30m"
+  expect has_legend(next_frame)
+}
