@@ -2,7 +2,6 @@
 
 ## Open questions about the spec
 - **What happens when clocks change?** The spec's week is a circle of fixed length, and converting never changes a schedule's total. Neither is true of a real week in which daylight saving starts or ends. So the finder takes every zone's offset at one moment, and says until when its answer holds: the next clock change in the operator's zone or in that of a system in the set. It doesn't look for a slot that holds all year.
-- **Should a window be offered if the clocks change before it next comes around?** It is, with the red line as a warning. With the sample's auth-gateway and order-queue, `--zone UTC --on 2027-03-13` copies Sun 22:00-Mon 02:00 as valid until Sun 07:00. On that Sunday, auth-gateway doesn't allow its last hour. Such a window could be marked, or its copy refused.
 - **Do sets reach about 1,000 systems?** The copy is then over 75 KB, which many terminals drop without a word, leaving the old clipboard. It's still shown, and printed on quitting. The program could warn, or save it to a file.
 - **Where do the systems come from?** The spec doesn't say. They're read from a CSV file that's named on the command line.
 
@@ -15,16 +14,19 @@
 6. The local times that I copy out are the window that I chose, and lie within each system's own hours.
 7. Every system in my set is in the catalog, and is in the set only once.
 8. A stretch that names the same day at both ends is never read as running into the next week.
+9. A window is marked, and its copy carries the warning, exactly when it's overtaken, as README.md defines that.
+10. If a window isn't marked, every system in my set really allows every minute of its next turn, by that system's own clock on that date.
 
 ## Other rules
 - An empty set has no windows, and not the whole week.
 - Windows are listed by when they start, from Monday 00:00. If several tie for the longest, the first is marked.
 - Each change to the set selects the longest window.
 - After a system is removed, the one below it is highlighted, or the one above if it was the last.
-- A long name is cut short unless it's highlighted. On a screen of 44 by 24 or more, each window's times, length and mark are shown in full, on two lines if need be. On a screen of under 16 rows, the set may be out of sight.
+- A long name is cut short unless it's highlighted. On a screen of 44 by 24 or more, each window's times, length and marks are shown in full, on two lines if need be, and so is what `!` means. The set may be out of sight under 17 rows at 80 columns, and under about 21 rows at 44.
+- The screen says what `!` means while any window is overtaken, even one that's scrolled out of sight. The marks follow the set, and have no say in the windows, their order, the longest or the selection.
 - The search leaves out systems that are already in the set. It ignores case unless a capital is typed. A match whose whole name was typed comes first. With nothing typed, it lists the catalog in order.
 - The line that says until when the windows hold turns red if that's within seven days.
-- The clocks are read once, at the start. The set isn't saved.
+- The clocks are read once, at the start. So a window that began even a second earlier is under way, and the marks don't change as time passes. The set isn't saved.
 - One bad row refuses the whole catalog, with its line number. So does a catalog with no systems. Other columns are ignored, but no two columns can have the same heading.
 - Names can't be blank, have control characters or differ only in case. A name of nothing but invisible characters counts as blank.
 - A system's hours may overlap, and those minutes count once. Hours that end as they start, such as `Sat 02:00-02:00`, are refused as ambiguous.

@@ -21,6 +21,12 @@ Then Tab and Enter copy the longest window:
 
 Without `--zone`, your zone is the machine's. The clocks are as they're set now, or with `--on`, as they are at the start of that day in your zone. **Daylight saving moves the windows,** so the screen and the copy say until when they hold. To see what comes after that, give `--on` a later day.
 
+**A `!` marks a window that a clock change overtakes,** which means that its next turn ends after the change on the "Valid" line. The next turn begins at the window's first start at or after the moment that the clocks are read, so one that's under way counts from its following start. Ending exactly at the change is fine, and `all week` is never overtaken. You can still copy a marked window, and the copy then has this under its "Valid" line:
+
+    Warning: the clocks change before this window next ends. Check its times.
+
+This is a warning by one simple rule, so it may mark a window that the change happens not to move.
+
 | Key | What it does |
 |-|-|
 | letters, or a paste | Search, wherever the focus is. |

@@ -1,7 +1,7 @@
 // A time zone's clock as it's set at one moment, and how long it stays that way.
 import zone { Zone }
 import ./hours
-import ./week { Minute }
+import ./week { Minute, minutes_per_week }
 
 // Minutes ahead of UTC. This is the range that lib/zone allows.
 type Offset = Int where -10_199 <= it <= 10_199
@@ -57,6 +57,16 @@ pub fn ZoneClock.at(moment: Moment, name: Str, rules: Zone) -> ZoneClock {
 
 // How far around the week this clock is ahead of `other`.
 pub fn ZoneClock.ahead_of(self, other: ZoneClock) -> Minute { week.wrap(@offset - other.offset) }
+
+// The Unix epoch was a Thursday.
+const first_monday = Moment.epoch() + 4 * 24h
+
+// How long after it was read this clock next strikes `minute`, if it isn't changed first. That's
+// nearly a week if it was read partway through that minute.
+pub fn ZoneClock.time_until(self, minute: Minute) -> Duration {
+  since_monday = @read_at - first_monday + 1m * @offset
+  1us * (1m * minute - since_monday).micros().floor_mod((1m * minutes_per_week).micros())
+}
 
 // As in "Asia/Kolkata, UTC+05:30".
 pub fn ZoneClock.label(self) -> Text {

@@ -132,6 +132,16 @@ spec fn is_unchanged_before(clock: ZoneClock, first_change: (Moment, Text)?) -> 
   if clock.next_change is some(change) { first_change is some((first, _)) and first <= change }
 }
 
+// Says of each window whether it's overtaken, which is when its next turn ends after the next clock
+// change. A change can't move a window that takes the whole week.
+pub fn Finder.overtaken(self) -> List<Bool> {
+  (change, _) = @next_clock_change() else return List.filled(@windows.size, false)
+  @windows.map(window => {
+    until_end = @clock.time_until(window.start) + 1m * window.length
+    window.length < minutes_per_week and until_end > change - @clock.read_at
+  })
+}
+
 // Returns a system's allowed hours, as read on another clock.
 pub fn hours_on(clock: ZoneClock, system: System) -> Schedule {
   claim every minute in 0..minutes_per_week {

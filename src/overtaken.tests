@@ -127,3 +127,15 @@ test "the marks and what they mean can be read in full from 44 by 24 up" {
   expect single_spaced(ui.highlighted_text(next_frame)) == "Sat 07:00-Sat 08:30 1h 30m"
   expect has_legend(next_frame)
 }
+
+test "the legend leaves room for a long name that Enter or Delete would act on" {
+  name = "x".repeat(60)
+  catalog =
+    "name,zone,hours\n{name},America/North_Dakota/New_Salem,Mon 01:00-02:00\n{name}2,UTC,never"
+  var operator =
+    Operator.new((each(44..=80), 24), now: moment("2027-03-13T00:00:00Z"), catalog: catalog)
+  for (keys, highlighted) in [("\r", "{name}2"), (shift_tab, name)] {
+    frame = operator.press(keys)
+    expect has_legend(frame) and ui.highlighted_text(frame).words().list().join("") == highlighted
+  }
+}

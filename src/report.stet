@@ -3,6 +3,9 @@ import unicode
 import ./finder { Finder }
 import ./hours
 
+const overtaken_warning =
+  "Warning: the clocks change before this window next ends. Check its times."
+
 // Returns the text that's copied out: one window on the operator's clock, and then on each
 // system's.
 pub fn local_times(finder: Finder, window: Size) -> Text {
@@ -20,9 +23,10 @@ pub fn local_times(finder: Finder, window: Size) -> Text {
     [hours.format_span(finder.local_window(window, position)), system.name, system.clock.label()]
   })
 
+  warning = if finder.overtaken()[window] { "\n{overtaken_warning}" } else { "" }
   """
     Weekly window of {hours.format_length(span.length)}: {hours.format_span(span)} ({finder.clock.label()})
-    {validity(finder)}
+    {validity(finder)}{warning}
 
     {unicode.format_table(rows, [])}
     """

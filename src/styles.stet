@@ -8,6 +8,7 @@ pub const selected = Style { color: :cyan }
 pub const member = Style { color: :blue }
 pub const matched = Style { color: :cyan, bold: true, underline: true }
 pub const warning = Style { color: :red, bold: true }
+pub const overtaken = Style { color: :magenta, bold: true }
 pub const muted = Style { dim: true }
 
 // A list would draw all of its selected row in reverse, where a strip's full cells look empty. So

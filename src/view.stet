@@ -18,12 +18,16 @@ pub fn show(edit app: App) {
   claim never uses longest_mark except [window_row]
 
   week_view.show(edit app)
-  ui.row(height: :percent(40), () => {
+
+  // These panels give up a row to the legend, so that a small screen still has room for the set.
+  has_legend = app.finder.overtaken().has(true)
+  ui.row(height: :percent(if has_legend { 35 } else { 40 }), () => {
     search_panel(edit app)
     windows_panel(edit app)
   })
 
   validity_line(app)
+  if has_legend { overtaken_legend() }
   ui.row(gap: 2, () => {
     // These keys are the widgets' own, so `key_help` doesn't list them.
     ui.label("tab next panel  ↑↓ choose", style: styles.muted)
@@ -68,6 +72,14 @@ fn validity_line(app: App) {
   ui.text(report.validity(app.finder), style: if is_near { styles.warning } else { styles.muted })
 }
 
+// This takes two full lines at 44 columns, and a third would come out of the set's rows.
+fn overtaken_legend() {
+  ui.text(
+    "! = the clocks change before the window next ends. A later --on day shows the new times.",
+    style: styles.overtaken,
+  )
+}
+
 fn search_panel(edit app: App) {
   ui.panel("Add a system", width: :fill, height: :fill, () => {
     if ui.text_input("search", edit app.typed, placeholder: "Type part of a name, then Enter") {
@@ -103,7 +115,7 @@ fn highlight(name: Str, query: fuzzy.Query) -> List<tui.Run> {
 
 fn windows_panel(edit app: App) {
   // Each row is drawn from the finder's own windows.
-  claim before window_row(windows, _, _) { windows == old app.finder.windows }
+  claim before window_row(windows, _, _, _) { windows == old app.finder.windows }
 
   ui.panel("Shared windows", width: :fill, height: :fill, () => ui.with_size((width, _) => {
     if app.finder.chosen.is_empty() { return hint("Add a system to see its windows.") }
@@ -112,9 +124,15 @@ fn windows_panel(edit app: App) {
     }
 
     has_focus = ui.has_focus("windows")
+    overtaken = app.finder.overtaken()
     selected = ui.list("windows", app.finder.windows.size, app.selected_window, row => {
       ui.column(style: styles.list_row(row == app.selected_window, has_focus), () => {
-        window_row(app.finder.windows, row, is_on_one_line: width >= window_row_columns)
+        window_row(
+          app.finder.windows,
+          row,
+          overtaken[row],
+          is_on_one_line: width >= window_row_columns,
+        )
       })
     })
 
@@ -123,10 +141,10 @@ fn windows_panel(edit app: App) {
   }))
 }
 
-// The width of "Mon 00:01-Fri 04:20 100h 19m  longest", and the list's scrollbar.
+// The width of "Mon 00:01-Fri 04:20 100h 19m! longest", and the list's scrollbar.
 const window_row_columns = 38
 
-fn window_row(windows: [Span], row: Size, is_on_one_line: Bool) {
+fn window_row(windows: [Span], row: Size, is_overtaken: Bool, is_on_one_line: Bool) {
   require row < windows.size
 
   // The row shows its own window, and has the mark exactly if that is the longest.
@@ -136,12 +154,15 @@ fn window_row(windows: [Span], row: Size, is_on_one_line: Bool) {
   window = windows[row]
   times = hours.format_span(window)
   if not is_on_one_line { ui.label(times) }
-  ui.row(gap: 1, () => {
-    if is_on_one_line { ui.label(times, width: :fixed(19)) }
+  ui.row(() => {
+    if is_on_one_line { ui.label(times, width: :fixed(20)) }
     ui.label(hours.format_length(window.length), align: :right, width: :fixed(8))
+    if is_overtaken { overtaken_mark() } else { ui.label(" ") }
     if row == runs.find_longest(windows) { longest_mark() }
   })
 }
+
+fn overtaken_mark() { ui.label("!", style: styles.overtaken) }
 
 fn longest_mark() { ui.label(" longest", style: styles.longest) }
 
