@@ -64,24 +64,27 @@ A stretch that ends earlier on the day that it starts, such as `Sat 22:00-Sat 02
 - Your clock and every system's are read at one moment: now, or the start of the `--on` day in your zone.
 - Each has its zone's exact offset, from that moment until its next change. With `--zone`, yours is the zone that you gave.
 - The change that's found for the set is the first one in your zone or in that of a system in the set.
+- A window counts as overtaken exactly when it isn't `all week` and its next turn ends after that change.
+- If a window isn't overtaken, every system in the set allows every moment of its next turn, by its zone's rules on that date.
 
 Finding the machine's zone, comparing its rules with the built-in ones, and the wording and color of the line that says how long the windows hold, are only tested.
 
 **The screen:**
-- A row in the list of windows gets the "longest" mark exactly if its window is the first of the longest.
+- A row in the list of windows gets the "longest" mark exactly if its window is the first of the longest, and a `!` exactly if its window is overtaken.
 - The Shared, Longest and Selected strips are drawn from just the minutes that their titles say. A system's strip is drawn from its own hours, in your zone.
 - A cell is solid exactly if all of its minutes are in the strip, and shaded exactly if only some are.
 - Adding or removing changes the set by the selected system alone, and a change to the set selects the longest window.
 
-These are about what the terminal library is asked to draw. That every row and strip does appear, where it lands under the day names, which row is highlighted, the search, and what each key does are only tested. That a selected row exists is checked at run time.
+These are about what the terminal library is asked to draw. That every row and strip does appear, where it lands under the day names, which row is highlighted, the line that says what `!` means, the search, and what each key does are only tested. That a selected row exists is checked at run time.
 
 **The copy:**
 - Each copy sends the clipboard one text, made afresh from the selected window and the set as they are then. Nothing else on the screen writes to the clipboard.
+- Under its "Valid" line is the warning if the window is overtaken, and a blank line if it isn't.
 - Its table has a row for each system, with that window in the system's local time beside its name.
 - A window in a system's local time is the same stretch of time, and lies within that system's hours.
 
 Writing a time as text, the heading, the zone labels, laying out the table and printing it when you quit are only tested. Nothing can check that your terminal took the text.
 
-The tests compare the windows with one slow model, and the screen and the clipboard with another, through generated sessions in zones far from UTC. They also run the built program on 100,000 systems.
+The tests compare the windows with one slow model, and the screen and the clipboard with another, through generated sessions in zones far from UTC. A third steps through real dates around clock changes, to check the marks and the warning. They also run the built program on 100,000 systems.
 
 Zone rules are built into the program, apart from the machine's own, so rebuild it with a newer toolchain when a country changes its rules. If the catalog has a system in the machine's zone, and the two sets of rules put that zone at different times, the program says so and doesn't start without `--zone`.

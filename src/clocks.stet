@@ -1,7 +1,7 @@
 // A time zone's clock as it's set at one moment, and how long it stays that way.
 import zone { Zone }
 import ./hours
-import ./week { Minute, minutes_per_week }
+import ./week { Minute, minutes_per_day, minutes_per_week }
 
 // Minutes ahead of UTC. This is the range that lib/zone allows.
 type Offset = Int where -10_199 <= it <= 10_199
@@ -58,12 +58,34 @@ pub fn ZoneClock.at(moment: Moment, name: Str, rules: Zone) -> ZoneClock {
 // How far around the week this clock is ahead of `other`.
 pub fn ZoneClock.ahead_of(self, other: ZoneClock) -> Minute { week.wrap(@offset - other.offset) }
 
-// The Unix epoch was a Thursday.
+pub const micros_per_minute = 60_000_000
+
+// The minute of the week that a clock shows, this long after the Unix epoch, if it's `offset`
+// seconds ahead of UTC. The epoch was three days after a Monday.
+pub spec fn minute_shown(micros: Int, offset: Int) -> Int {
+  minutes = (micros + offset * 1_000_000).floor_div(micros_per_minute)
+  (minutes + 3 * minutes_per_day).floor_mod(minutes_per_week)
+}
+
+// Left as it's set, the clock turns to `minute` just this long after the Unix epoch.
+spec fn strikes(clock: ZoneClock, minute: Minute, micros: Int) -> Bool {
+  micros % micros_per_minute == 0 and minute_shown(micros, clock.offset * 60) == minute
+}
+
+// That's the first time that it does, at or after the moment that it was read.
+pub spec fn next_strikes(clock: ZoneClock, minute: Minute, micros: Int) -> Bool {
+  clock.read_at.micros() <= micros
+    and strikes(clock, minute, micros)
+    and every earlier in clock.read_at.micros()..micros { not strikes(clock, minute, earlier) }
+}
+
 const first_monday = Moment.epoch() + 4 * 24h
 
 // How long after it was read this clock next strikes `minute`, if it isn't changed first. That's
 // nearly a week if it was read partway through that minute.
 pub fn ZoneClock.time_until(self, minute: Minute) -> Duration {
+  claim next_strikes(self, minute, @read_at.micros() + result.micros())
+
   since_monday = @read_at - first_monday + 1m * @offset
   1us * (1m * minute - since_monday).micros().floor_mod((1m * minutes_per_week).micros())
 }

@@ -17,6 +17,13 @@ pub fn local_times(finder: Finder, window: Size) -> Text {
     }
   }
 
+  // The "Valid" line has the warning under it if the window is overtaken, and a blank line if not.
+  claim if finder.overtaken()[window] {
+    result.contains("\n{validity(finder)}\n{overtaken_warning}\n\n")
+  } else {
+    result.contains("\n{validity(finder)}\n\n")
+  }
+
   span = finder.windows[window]
   rows: List<List<Text>> = List.filled_by(finder.chosen.size, position => {
     system = finder.member(position)

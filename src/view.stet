@@ -13,9 +13,10 @@ import ./week_view
 
 // This runs again after every key, so change the state only inside a handler.
 pub fn show(edit app: App) {
-  // There's no other way to the clipboard, or to the mark on the longest window.
+  // There's no other way to the clipboard, or to the marks on a window.
   claim never uses ScreenIo except [send_copy]
   claim never uses longest_mark except [window_row]
+  claim never uses overtaken_mark except [window_row]
 
   week_view.show(edit app)
 
@@ -114,8 +115,10 @@ fn highlight(name: Str, query: fuzzy.Query) -> List<tui.Run> {
 }
 
 fn windows_panel(edit app: App) {
-  // Each row is drawn from the finder's own windows.
-  claim before window_row(windows, _, _, _) { windows == old app.finder.windows }
+  // Each row is drawn from the finder's own windows, and is told whether its own is overtaken.
+  claim before window_row(windows, row, is_overtaken, _) {
+    windows == old app.finder.windows and (old app.finder).overtaken().get(row) == is_overtaken
+  }
 
   ui.panel("Shared windows", width: :fill, height: :fill, () => ui.with_size((width, _) => {
     if app.finder.chosen.is_empty() { return hint("Add a system to see its windows.") }
@@ -147,9 +150,10 @@ const window_row_columns = 38
 fn window_row(windows: [Span], row: Size, is_overtaken: Bool, is_on_one_line: Bool) {
   require row < windows.size
 
-  // The row shows its own window, and has the mark exactly if that is the longest.
+  // The row shows its own window, and has each mark exactly if that is due.
   claim ui.label(content: hours.format_span(windows[row])) called
   claim (longest_mark called) == is_first_longest(windows, row)
+  claim (overtaken_mark called) == is_overtaken
 
   window = windows[row]
   times = hours.format_span(window)
