@@ -1,9 +1,7 @@
 # Notes
 
 ## Open questions about the spec
-- **What happens when clocks change?** The spec's week is a circle of fixed length, and converting never changes a schedule's total. Neither is true of a real week in which daylight saving starts or ends. So the finder takes every zone's offset at one moment, and says until when its answer holds: the next clock change in the operator's zone or in that of a system in the set. It doesn't look for a slot that holds all year.
-- **Do sets reach about 1,000 systems?** The copy is then over 75 KB, which many terminals drop without a word, leaving the old clipboard. It's still shown, and printed on quitting. The program could warn, or save it to a file.
-- **Where do the systems come from?** The spec doesn't say. They're read from a CSV file that's named on the command line.
+None.
 
 ## Rules that must always hold
 1. I'm never shown a minute as shared unless every system in my set allows it.
@@ -18,6 +16,9 @@
 10. If a window isn't marked, every system in my set really allows every minute of its next turn, by that system's own clock on that date.
 
 ## Other rules
+- The systems come from a CSV file that's named on the command line.
+- One week is shown, with every zone's offset taken at one moment. The screen says until when that holds: the next clock change in the operator's zone or in that of a system in the set. The finder doesn't look for a slot that holds all year.
+- Sets don't reach 1,000 systems, so a copy is sent whole, with no warning about its size.
 - An empty set has no windows, and not the whole week.
 - Windows are listed by when they start, from Monday 00:00. If several tie for the longest, the first is marked.
 - Each change to the set selects the longest window.

@@ -37,7 +37,7 @@ This is a warning by one simple rule, so it may mark a window that the change ha
 | Delete, Backspace | In the set, removes the system. |
 | Ctrl-Q | Quits, and prints the last window that you copied. |
 
-Copying needs a terminal that lets programs set the clipboard (OSC 52). The text is shown on the screen as well.
+Copying needs a terminal that lets programs set the clipboard (OSC 52). Some terminals drop a very large copy without a word, and keep the old clipboard. The text is shown on the screen as well, and the last copy is printed on quitting.
 
 ## The catalog
 It's a CSV file with the columns `name`, `zone` and `hours`. A zone is an IANA name, such as `Europe/Berlin` or `UTC`. Hours are `all week`, `never`, or any of these with `;` between them:
