@@ -12,8 +12,8 @@ None.
 6. The local times that I copy out are the window that I chose, and lie within each system's own hours.
 7. Every system in my set is in the catalog, and is in the set only once.
 8. A stretch that names the same day at both ends is never read as running into the next week.
-9. A window is marked, and its copy carries the warning, exactly when it's overtaken, as README.md defines that.
-10. If a window isn't marked, every system in my set really allows every minute of its next turn, by that system's own clock on that date.
+9. A window is marked with `!`, and its copy carries the warning, exactly when it's overtaken, as README.md defines that.
+10. If a window has no `!`, every system in my set really allows every minute of its next turn, by that system's own clock on that date.
 
 ## Other rules
 - The systems come from a CSV file that's named on the command line.
@@ -24,10 +24,10 @@ None.
 - Each change to the set selects the longest window.
 - After a system is removed, the one below it is highlighted, or the one above if it was the last.
 - A long name is cut short unless it's highlighted. On a screen of 44 by 24 or more, each window's times, length and marks are shown in full, on two lines if need be, and so is what `!` means. The set may be out of sight under 17 rows at 80 columns, and under about 21 rows at 44.
-- The screen says what `!` means while any window is overtaken, even one that's scrolled out of sight. The marks follow the set, and have no say in the windows, their order, the longest or the selection.
+- The screen says what `!` means while any window is overtaken, even one that's scrolled out of sight. Those marks follow the set, and have no say in the windows, their order, the longest or the selection.
 - The search leaves out systems that are already in the set. It ignores case unless a capital is typed. A match whose whole name was typed comes first. With nothing typed, it lists the catalog in order.
 - The line that says until when the windows hold turns red if that's within seven days.
-- The clocks are read once, at the start. So a window that began even a second earlier is under way, and the marks don't change as time passes. The set isn't saved.
+- The clocks are read once, at the start. So a window that began even a second earlier is under way, and no `!` comes or goes as time passes. The set isn't saved.
 - One bad row refuses the whole catalog, with its line number. So does a catalog with no systems. Other columns are ignored, but no two columns can have the same heading.
 - Names can't be blank, have control characters or differ only in case. A name of nothing but invisible characters counts as blank.
 - A system's hours may overlap, and those minutes count once. Hours that end as they start, such as `Sat 02:00-02:00`, are refused as ambiguous.
