@@ -6,18 +6,25 @@ None.
 ## Rules that must always hold
 1. I'm never shown a minute as shared unless every system in my set allows it.
 2. A window that crosses Sunday midnight is one window, not two.
-3. Seeing a system's hours in another zone never gains or loses it a minute.
+3. Seeing a system's hours in another zone never gains or loses it a minute. The lasting view then leaves out those that it doesn't allow throughout.
 4. No shared minute is missed: each window is as long as it can be, and none touches or overlaps another.
 5. The window that's marked as the longest is the longest.
 6. The local times that I copy out are the window that I chose, and lie within each system's own hours.
 7. Every system in my set is in the catalog, and is in the set only once.
 8. A stretch that names the same day at both ends is never read as running into the next week.
-9. A window is marked with `!`, and its copy carries the warning, exactly when it's overtaken, as README.md defines that.
+9. In the plain view, a window is marked with `!`, and its copy carries the warning, exactly when it's overtaken, as README.md defines that. In the lasting view, none is.
 10. If a window has no `!`, every system in my set really allows every minute of its next turn, by that system's own clock on that date.
+11. A minute is in a lasting window exactly when, every time that my clock shows it in the period, every system in my set allows it by its own clock on that date.
+12. Lasting windows are as long as they can be, never touch or overlap, and aren't split at Sunday midnight.
+13. Every local time in a lasting copy is the window that I chose, by that season's clocks, and lies within that system's hours.
 
 ## Other rules
 - The systems come from a CSV file that's named on the command line.
-- One week is shown, with every zone's offset taken at one moment. The screen says until when that holds: the next clock change in the operator's zone or in that of a system in the set. The finder doesn't look for a slot that holds all year.
+- The plain view shows one week, with every zone's offset taken at one moment. The screen says until when that holds: the next clock change in the operator's zone or in that of a system in the set.
+- The period's first day is the date on my clock when the clocks are read. The minute that's under way then counts as shown, and the last day ends when the next one first starts.
+- The lasting view's week is titled with my zone's name, without an offset.
+- Ctrl-T also works while a copy is shown, and closes it. Up and Down scroll a long copy in either view.
+- A change of a zone's abbreviation alone isn't a clock change, and doesn't cut a season.
 - Sets don't reach 1,000 systems, so a copy is sent whole, with no warning about its size.
 - An empty set has no windows, and not the whole week.
 - Windows are listed by when they start, from Monday 00:00. If several tie for the longest, the first is marked.
@@ -26,11 +33,12 @@ None.
 - A long name is cut short unless it's highlighted. On a screen of 44 by 24 or more, each window's times, length and marks are shown in full, on two lines if need be, and so is what `!` means. The set may be out of sight under 17 rows at 80 columns, and under about 21 rows at 44.
 - The screen says what `!` means while any window is overtaken, even one that's scrolled out of sight. Those marks follow the set, and have no say in the windows, their order, the longest or the selection.
 - The search leaves out systems that are already in the set. It ignores case unless a capital is typed. A match whose whole name was typed comes first. With nothing typed, it lists the catalog in order.
-- The line that says until when the windows hold turns red if that's within seven days.
+- In the plain view, the line that says until when the windows hold turns red if that's within seven days.
 - The clocks are read once, at the start. So a window that began even a second earlier is under way, and no `!` comes or goes as time passes. The set isn't saved.
 - One bad row refuses the whole catalog, with its line number. So does a catalog with no systems. Other columns are ignored, but no two columns can have the same heading.
 - Names can't be blank, have control characters or differ only in case. A name of nothing but invisible characters counts as blank.
 - A system's hours may overlap, and those minutes count once. Hours that end as they start, such as `Sat 02:00-02:00`, are refused as ambiguous.
 - A date on which any zone in use or in the catalog isn't a whole number of minutes from UTC is refused.
 - Without `--zone`, the program refuses to start if the catalog has a system in the machine's own zone, and the machine's rules and the built-in ones give that zone different offsets at the moment that the clocks are read.
+- There's no lasting view if either of the last two rules would refuse some moment of the period, or if the period reaches 9999-12-31, where the zones' rules end. `--until` is then refused. Without it, the plain view works as usual, and Ctrl-T gives the reason.
 - The exit code is 2 for a bad option, zone or catalog, 1 if there's no terminal, and 130 after Ctrl-C, which prints nothing.
