@@ -6,7 +6,14 @@ import ./week { Minute, minutes_per_day, minutes_per_week }
 // Minutes ahead of UTC. This is the range that lib/zone allows.
 type Offset = Int where -10_199 <= it <= 10_199
 
-pub data ZoneClock { name: Text, offset: Offset, read_at: Moment, next_change: Moment? = none }
+pub data ZoneClock {
+  name: Text,
+  // Every system in a zone has a copy of its clock, so the rules are shared.
+  rules: Frozen<Zone>,
+  offset: Offset,
+  read_at: Moment,
+  next_change: Moment? = none,
+}
 
 // Some zones were once a fraction of a minute from UTC, and rounding could move a window onto a
 // minute that isn't allowed.
@@ -21,6 +28,7 @@ FractionalOffset is Shown {
 // The clock has the zone's exact offset from `moment` until its next change, which does move it.
 pub spec fn is_reading(clock: ZoneClock, rules: Zone, moment: Moment) -> Bool {
   clock.read_at == moment
+    and identical(clock.rules.value, rules)
     and holds_until(clock.next_change, rules, moment, clock.offset * 60)
     and if clock.next_change is some(change) {
       rules.offset_at(change).seconds != clock.offset * 60
@@ -40,6 +48,18 @@ pub fn ZoneClock.at(moment: Moment, name: Str, rules: Zone) -> ZoneClock {
   claim fails == (rules.offset_at(moment).seconds % 60 != 0)
   claim if succeeds { result.name == name and is_reading(result, rules, moment) }
 
+  read_clock(moment, name, Frozen.of(rules))
+}
+
+// Returns the same zone's clock as it's set at another moment.
+pub fn ZoneClock.read_again(self, moment: Moment) -> ZoneClock { read_clock(moment, @name, @rules) }
+
+fn read_clock(moment: Moment, name: Str, rules: Frozen<Zone>) -> ZoneClock {
+  claim fails == (rules.offset_at(moment).seconds % 60 != 0)
+  claim if succeeds {
+    result.name == name and is_reading(result, rules.value, moment)
+  }
+
   seconds = rules.offset_at(moment).seconds
   if seconds % 60 != 0 { fail FractionalOffset { name } }
 
@@ -47,12 +67,12 @@ pub fn ZoneClock.at(moment: Moment, name: Str, rules: Zone) -> ZoneClock {
   var next_change = rules.next_change(moment)
   while next_change is some(change) and rules.offset_at(change).seconds == seconds {
     // The changes that have been passed over all kept the offset.
-    invariant holds_until(next_change, rules, moment, seconds)
+    invariant holds_until(next_change, rules.value, moment, seconds)
 
     next_change = rules.next_change(change)
   }
 
-  ZoneClock { name, offset: seconds / 60, read_at: moment, next_change }
+  ZoneClock { name, rules, offset: seconds / 60, read_at: moment, next_change }
 }
 
 // How far around the week this clock is ahead of `other`.
@@ -80,6 +100,12 @@ pub spec fn next_strikes(clock: ZoneClock, minute: Minute, micros: Int) -> Bool 
 }
 
 const first_monday = Moment.epoch() + 4 * 24h
+
+// Counts the whole minutes from the first Monday of 1970 to what this clock shows at `moment`, if
+// it hasn't been changed by then.
+pub fn ZoneClock.minutes_since_monday(self, moment: Moment) -> Int {
+  (moment - first_monday).micros().floor_div(micros_per_minute) + @offset
+}
 
 // How long after it was read this clock next strikes `minute`, if it isn't changed first. That's
 // nearly a week if it was read partway through that minute.

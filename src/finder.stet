@@ -30,7 +30,9 @@ pub type Finder {
     every earlier in 0..later { are_apart(@windows[earlier], @windows[later]) }
   }
   // The claims above are always about the hours and the clock that the finder began with.
-  claim every method { identical(@catalog, old @catalog) and @clock == old @clock }
+  claim every method {
+    identical(@catalog, old @catalog) and identical(@clock, old @clock)
+  }
 
 // Whether the system's recorded hours allow the moment at which `clock` shows `minute`.
 pub spec fn is_allowed(system: System, clock: ZoneClock, minute: Int) -> Bool {
@@ -52,7 +54,8 @@ pub spec fn is_shared(
 }
 
 pub fn Finder.new(take catalog: Catalog, take clock: ZoneClock) -> Finder {
-  claim identical(result.catalog.systems, (old catalog).systems) and result.clock == old clock
+  claim identical(result.catalog.systems, (old catalog).systems)
+    and identical(result.clock, old clock)
   claim result.chosen.is_empty()
 
   Finder { catalog: Frozen.of(catalog), clock }

@@ -1,7 +1,17 @@
 // What several modules' tests share.
 import time
+import tzdata
+import ./clocks { ZoneClock }
 
 pub fn moment(text: Str) -> Moment { time.parse(text) else panic("{text} isn't a moment") }
+
+pub fn date(text: Str) -> time.Date { time.Date.parse(text) else panic("{text} isn't a date") }
+
+// Returns the zone's clock as --on reads it.
+pub fn clock_on(day: Str, zone_name: Str) -> ZoneClock {
+  rules = tzdata.load(zone_name) else panic("{zone_name} isn't a zone")
+  ZoneClock.at(rules.start_of_day(date(day)), zone_name, rules)
+}
 
 pub fn winter() -> Moment { moment("2027-01-07T12:00:00Z") }
 
