@@ -3,6 +3,8 @@ import idmap { Id, IdMap }
 import zone { Zone }
 import ./catalog { Catalog, System }
 import ./clocks { ZoneClock, is_reading, micros_per_minute, minute_shown, next_strikes }
+import ./lasting { allows_throughout }
+import ./period { Period }
 import ./runs { are_apart }
 import ./schedule { Schedule }
 import ./week { Minute, Span, minutes_per_week, whole_week }
@@ -14,6 +16,9 @@ pub type Finder {
   pub readonly clock: ZoneClock,
   // The set, in the order in which it was added to.
   pub readonly chosen: List<Id<System>> = [],
+  // The period that the windows last through, or none for plain windows, which take every clock as
+  // it was read.
+  pub readonly period: Period? = none,
   pub readonly windows: List<Span> = [],
 }
   // Every system in the set is in the catalog, and is in the set once.
@@ -23,7 +28,7 @@ pub type Finder {
   // The windows have every minute that is shared, and no other.
   claim every minute in 0..minutes_per_week {
     (any window in @windows { window.covers(minute) })
-      == is_shared(@catalog.systems, @chosen, @clock, minute)
+      == is_shared(@catalog.systems, @chosen, @clock, @period, minute)
   }
   // No window touches or overlaps another, even across Sunday midnight.
   claim every later in 0..@windows.size {
@@ -42,21 +47,31 @@ pub spec fn is_allowed(system: System, clock: ZoneClock, minute: Int) -> Bool {
   }
 }
 
+// The same, or with a period, whether they allow every such moment in it.
+pub spec fn is_allowed_in(period: Period?, system: System, clock: ZoneClock, minute: Int) -> Bool {
+  if period is some(given) {
+    allows_throughout(given, system, clock, minute)
+  } else {
+    is_allowed(system, clock, minute)
+  }
+}
+
 pub spec fn is_shared(
   systems: IdMap<System>,
   chosen: [Id<System>],
   clock: ZoneClock,
+  period: Period?,
   minute: Int,
 ) -> Bool {
   chosen.size > 0 and every id in chosen {
-    systems.has(id) and is_allowed(systems.at(id), clock, minute)
+    systems.has(id) and is_allowed_in(period, systems.at(id), clock, minute)
   }
 }
 
 pub fn Finder.new(take catalog: Catalog, take clock: ZoneClock) -> Finder {
   claim identical(result.catalog.systems, (old catalog).systems)
     and identical(result.clock, old clock)
-  claim result.chosen.is_empty()
+  claim result.chosen.is_empty() and result.period is none
 
   Finder { catalog: Frozen.of(catalog), clock }
 }
@@ -74,7 +89,7 @@ pub fn Finder.add(edit self, id: Id<System>) {
   claim @chosen == if (old @chosen).has(id) { old @chosen } else { old @chosen + [id] }
 
   @chosen.push_unique(id)
-  @windows = shared_windows(@catalog.systems, @chosen, @clock)
+  @windows = shared_windows(@catalog.systems, @chosen, @clock, @period)
 }
 
 pub fn Finder.remove(edit self, position: Size) {
@@ -89,12 +104,24 @@ pub fn Finder.remove(edit self, position: Size) {
   }
 
   _ = @chosen.remove(position)
-  @windows = shared_windows(@catalog.systems, @chosen, @clock)
+  @windows = shared_windows(@catalog.systems, @chosen, @clock, @period)
 }
 
-// Returns one of the windows, as read on the clock of the system at this position in the set.
+// Switches to the windows that last through `period`, or with none, to the plain ones.
+pub fn Finder.set_period(edit self, take period: Period?) {
+  claim @period == old period and @chosen == old @chosen
+
+  @period = period
+  @windows = shared_windows(@catalog.systems, @chosen, @clock, @period)
+}
+
+pub fn Finder.has_plain_windows(self) -> Bool {
+  not shared_windows(@catalog.systems, @chosen, @clock, none).is_empty()
+}
+
+// Returns one of the plain windows, as read on the clock of the system at this position in the set.
 pub fn Finder.local_window(self, window: Size, position: Size) -> Span {
-  require window < @windows.size and position < @chosen.size
+  require @period is none and window < @windows.size and position < @chosen.size
 
   spec system = @catalog.systems.at(@chosen[position])
 
@@ -113,8 +140,8 @@ pub fn Finder.local_window(self, window: Size, position: Size) -> Span {
   @windows[window].shifted(@member(position).clock.ahead_of(@clock))
 }
 
-// The windows hold only until one of the clocks that they were worked out from is changed. Returns
-// when that first happens, and the name of its zone.
+// Plain windows hold only until one of the clocks that they were worked out from is changed.
+// Returns when that first happens, and the name of its zone.
 pub fn Finder.next_clock_change(self) -> (Moment, Text)? {
   // No clock in use changes any sooner.
   claim is_unchanged_before(@clock, result)
@@ -137,7 +164,7 @@ spec fn is_unchanged_before(clock: ZoneClock, first_change: (Moment, Text)?) -> 
 }
 
 // Says of each window whether it's overtaken, which is when its next turn ends after the next clock
-// change. A change can't move a window that takes the whole week.
+// change. A change can't move a lasting window, or one that takes the whole week.
 pub fn Finder.overtaken(self) -> List<Bool> {
   claim result.size == @windows.size
 
@@ -146,13 +173,15 @@ pub fn Finder.overtaken(self) -> List<Bool> {
     every start: Int {
       if next_strikes(@clock, window.start, start) {
         result[at]
-          == (window.length < minutes_per_week
+          == (@period is none
+            and window.length < minutes_per_week
             and @next_clock_change() is some((change, _))
             and start + window.length * micros_per_minute > change.micros())
       }
     }
   }
 
+  if @period is not none { return List.filled(@windows.size, false) }
   (change, _) = @next_clock_change() else return List.filled(@windows.size, false)
   @windows.map(window => {
     until_end = @clock.time_until(window.start) + 1m * window.length
@@ -160,8 +189,8 @@ pub fn Finder.overtaken(self) -> List<Bool> {
   })
 }
 
-// If a window isn't overtaken, then at every moment of its next turn, each system's hours allow
-// what its zone's rules make of that moment. `start` is in microseconds since the Unix epoch.
+// If a plain window isn't overtaken, then at every moment of its next turn, each system's hours
+// allow what its zone's rules make of that moment. `start` is in microseconds since the Unix epoch.
 pub proof fn unmarked_window_is_safe(
   finder: Finder,
   at: Size,
@@ -170,7 +199,7 @@ pub proof fn unmarked_window_is_safe(
   rules: Zone,
   moment: Moment,
 ) {
-  require at < finder.windows.size and finder.chosen.has(id)
+  require finder.period is none and at < finder.windows.size and finder.chosen.has(id)
 
   window = finder.windows[at]
   system = finder.catalog.systems.at(id)
@@ -196,7 +225,7 @@ pub proof fn unmarked_window_is_safe(
 }
 
 // Returns a system's allowed hours, as read on another clock.
-pub fn hours_on(clock: ZoneClock, system: System) -> Schedule {
+fn hours_on(clock: ZoneClock, system: System) -> Schedule {
   claim every minute in 0..minutes_per_week {
     result.allows(minute) == is_allowed(system, clock, minute)
   }
@@ -206,10 +235,29 @@ pub fn hours_on(clock: ZoneClock, system: System) -> Schedule {
   Schedule.of(system.hours).shifted(clock.ahead_of(system.clock))
 }
 
-fn shared_windows(systems: IdMap<System>, chosen: [Id<System>], clock: ZoneClock) -> List<Span> {
+// The same, or with a period, what the system allows throughout it.
+pub fn hours_in(period: Period?, clock: ZoneClock, system: System) -> Schedule {
+  claim every minute in 0..minutes_per_week {
+    result.allows(minute) == is_allowed_in(period, system, clock, minute)
+  }
+
+  if period is some(given) {
+    lasting.hours_throughout(given, clock, system)
+  } else {
+    hours_on(clock, system)
+  }
+}
+
+fn shared_windows(
+  systems: IdMap<System>,
+  chosen: [Id<System>],
+  clock: ZoneClock,
+  period: Period?,
+) -> List<Span> {
   proved require every id in chosen { systems.has(id) }
   claim every minute in 0..minutes_per_week {
-    (any window in result { window.covers(minute) }) == is_shared(systems, chosen, clock, minute)
+    (any window in result { window.covers(minute) })
+      == is_shared(systems, chosen, clock, period, minute)
   }
 
   claim every later in 0..result.size {
@@ -222,10 +270,10 @@ fn shared_windows(systems: IdMap<System>, chosen: [Id<System>], clock: ZoneClock
   for done, id in chosen {
     invariant every minute in 0..minutes_per_week {
       common.allows(minute)
-        == every each in chosen[..done] { is_allowed(systems.at(each), clock, minute) }
+        == every each in chosen[..done] { is_allowed_in(period, systems.at(each), clock, minute) }
     }
 
-    common = common.intersection(hours_on(clock, systems.at(id)))
+    common = common.intersection(hours_in(period, clock, systems.at(id)))
   }
 
   runs.find(common)

@@ -1,6 +1,6 @@
 import tzdata
 import ./hours
-import ./samples { summer, winter }
+import ./samples { clock_on, date, summer, winter }
 
 // Returns a finder whose set has every one of these rows.
 fn finder_with(rows: [Str], zone_name: Str = "UTC", moment: Moment = winter()) -> Finder {
@@ -61,6 +61,66 @@ test "the windows hold until the first change of a system's clock or the operato
   expect finder_with([tokyo], "Europe/Berlin").next_clock_change() == (in_berlin, "Europe/Berlin")
   expect finder_with([tokyo, new_york], "Europe/Berlin").next_clock_change()
     == (in_new_york, "America/New_York")
+}
+
+fn lasting_windows(
+  row: Str,
+  zone_name: Str,
+  on: Str = "2027-01-07",
+  until: Str = "2027-12-31",
+) -> List<Text> {
+  var finder = finder_with(["a,{row}"], zone_name, clock_on(on, zone_name).read_at)
+  finder.set_period(Period.new(finder.clock, date(until)))
+  finder.window_texts()
+}
+
+test "lasting windows follow the set, and the plain ones come back" {
+  var finder = finder_with([tokyo, new_york])
+  finder.set_period(Period.new(finder.clock))
+  expect finder.window_texts() == ["Sun 22:00-Mon 01:00"]
+  finder.remove(1)
+  expect finder.window_texts() == ["Sun 21:00-Mon 03:00"]
+  finder.add(finder.catalog.systems.id_at(1))
+  expect finder.window_texts() == ["Sun 22:00-Mon 01:00"]
+  finder.set_period(none)
+  expect finder.window_texts() == ["Sun 22:00-Mon 02:00"]
+}
+
+test "the weeks in which two zones are out of step count, once the window falls in them" {
+  (until, window) = each(
+    ("2027-12-31", "Sat 16:00-Sat 19:00"),
+    ("2027-03-19", "Sat 16:00-Sat 20:00"),
+    ("2027-03-20", "Sat 16:00-Sat 19:00"),
+  )
+  expect lasting_windows("America/New_York,Sat 10:00-14:00", "Europe/Berlin", until: until)
+    == [window]
+}
+
+test "clocks that are out of step for a Sunday morning cost nothing on Tuesday" {
+  expect lasting_windows("America/Los_Angeles,Tue 01:00-03:00; Sun 00:00-06:00", "America/New_York")
+    == ["Tue 04:00-Tue 06:00", "Sun 04:00-Sun 09:00"]
+}
+
+test "a repeated minute has to be allowed both times" {
+  (until, window) =
+    each(("2027-11-06", "Sun 00:00-Sun 02:00"), ("2027-11-07", "Sun 00:00-Sun 01:00"))
+  expect lasting_windows("UTC,Sun 04:00-06:00", "America/New_York", "2027-10-01", until) == [window]
+}
+
+test "a skipped minute isn't tested that week" {
+  expect lasting_windows("America/New_York,Sun 02:00-03:00", "America/New_York")
+    == ["Sun 02:00-Sun 03:00"]
+}
+
+test "a clock change can leave no window, but all week stays whole" {
+  expect lasting_windows("America/New_York,Sat 02:00-03:00", "UTC").is_empty()
+  expect lasting_windows("America/New_York,all week", "UTC") == ["all week"]
+}
+
+test "a whole day that's skipped moves the week" {
+  // Samoa went from UTC-10:00 to UTC+14:00, and had no Friday 30 December.
+  expect lasting_windows("Pacific/Apia,Mon 00:00-Thu 00:00", "UTC", "2011-12-01", "2012-02-01")
+    == ["Mon 10:00-Wed 10:00"]
 }
 
 // This asks the zones' own rules about real moments, so it shares no arithmetic with the finder.

@@ -51,3 +51,16 @@ pub fn Schedule.intersection(self, other: Schedule) -> Schedule {
     allowed: List.filled_by(minutes_per_week, minute => @allowed[minute] and other.allowed[minute]),
   }
 }
+
+// Keeps the minutes outside `span`, and those inside it that `other` allows too.
+pub fn Schedule.intersection_within(self, span: Span, other: Schedule) -> Schedule {
+  claim every minute in 0..minutes_per_week {
+    result.allows(minute) == (@allows(minute) and (other.allows(minute) or not span.covers(minute)))
+  }
+
+  Schedule {
+    allowed: List.filled_by(minutes_per_week, minute => {
+      @allowed[minute] and (other.allowed[minute] or not span.covers(minute))
+    }),
+  }
+}

@@ -3,7 +3,7 @@
 import extra/term_ui as ui
 import extra/tui { Style }
 import ./app { App }
-import ./finder { hours_on, is_allowed, is_shared }
+import ./finder { hours_in, is_allowed_in, is_shared }
 import ./hours
 import ./runs { is_first_longest }
 import ./schedule { Schedule }
@@ -41,7 +41,8 @@ fn window_strips(app: App, layout: Layout) {
     finder = app.finder
     every minute in 0..minutes_per_week {
       drawn.allows(minute) == match title {
-        "Shared" => is_shared(finder.catalog.systems, finder.chosen, finder.clock, minute)
+        "Shared" =>
+          is_shared(finder.catalog.systems, finder.chosen, finder.clock, finder.period, minute)
         "Longest" => any at, window in finder.windows {
           is_first_longest(finder.windows, at) and window.covers(minute)
         }
@@ -65,13 +66,14 @@ fn schedule_of(window: Span?) -> Schedule {
 }
 
 fn member_strips(edit app: App, layout: Layout) {
-  // Beside a system's name are its own hours, on the operator's clock.
+  // Beside a system's name are its own hours on the operator's clock, or in the lasting view, those
+  // that it allows throughout.
   claim before Layout.strip_row(_, title, drawn, _, _, _) {
     finder = old app.finder
     any id in finder.chosen {
       system = finder.catalog.systems.at(id)
       title == system.name and every minute in 0..minutes_per_week {
-        drawn.allows(minute) == is_allowed(system, finder.clock, minute)
+        drawn.allows(minute) == is_allowed_in(finder.period, system, finder.clock, minute)
       }
     }
   }
@@ -84,7 +86,7 @@ fn member_strips(edit app: App, layout: Layout) {
     is_selected = position == app.selected_member
     layout.strip_row(
       system.name,
-      hours_on(app.finder.clock, system),
+      hours_in(app.finder.period, app.finder.clock, system),
       styles.member,
       title_style: styles.list_row(is_selected, has_focus),
       shows_whole_title: is_selected,
