@@ -36,7 +36,8 @@ pub fn hours_throughout(period: Period, clock: ZoneClock, system: System) -> Sch
   allowed
 }
 
-fn seasons(period: Period, own: ZoneClock, others: [ZoneClock]) -> List<Season> {
+// This is `Period.seasons`, for a period that has been checked against the whole catalog.
+pub fn seasons(period: Period, own: ZoneClock, others: [ZoneClock]) -> List<Season> {
   period.seasons(own, others) catch _ {
     panic("a period is used only if every zone stays a whole number of minutes from UTC")
   }

@@ -2,19 +2,12 @@
 import extra/term_ui as ui
 import extra/tui
 import ./operator { Operator, delete, down, shift_tab, single_spaced, up, window_rows }
-import ./samples { moment }
+import ./samples { gateway_and_queue, moment }
 
 const warning = "Warning: the clocks change before this window next ends. Check its times."
 
 const legend =
   "! = the clocks change before the window next ends. A later --on day shows the new times."
-
-// New York's clocks change on 2027-03-14 at 07:00 UTC, and Tokyo's never do.
-const gateway_and_queue = """
-  name,zone,hours
-  auth-gateway,America/New_York,Sun 17:00-21:00; Tue-Thu 15:00-17:00
-  order-queue,Asia/Tokyo,Mon 06:00-12:00; Wed-Thu 04:00-07:00
-  """
 
 // Both systems are in the set, and the focus is on the windows.
 fn operator_on(date: Str) -> Operator {

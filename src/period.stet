@@ -72,3 +72,24 @@ pub fn Season.shown(self) -> Span {
   last = @own.minutes_since_monday(@end - 1us)
   Span { start: week.wrap(first), length: min(last - first + 1, minutes_per_week) }
 }
+
+// How much of a window the operator's clock shows in a season.
+pub type Coverage = nothing | part | whole
+
+pub fn Season.coverage(self, window: Span) -> Coverage {
+  shown = @shown()
+  var has_shown = false, has_unshown = false
+  for minute in 0..minutes_per_week {
+    if not window.covers(minute) { continue }
+    if shown.covers(minute) { has_shown = true } else { has_unshown = true }
+  }
+
+  if not has_unshown { :whole } else if has_shown { :part } else { :nothing }
+}
+
+// Returns a window on the operator's clock as it's read on the other clock at this position.
+pub fn Season.local_window(self, window: Span, position: Size) -> Span {
+  require position < @others.size
+
+  window.shifted(@others[position].ahead_of(@own))
+}

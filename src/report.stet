@@ -2,13 +2,26 @@
 import unicode
 import ./finder { Finder }
 import ./hours
+import ./lasting
+import ./period { Period, Season }
+import ./week { Span }
 
 const overtaken_warning =
   "Warning: the clocks change before this window next ends. Check its times."
 
+const partial_warning = "Only part of the window falls here. Check its times."
+
 // Returns the text that's copied out: one window on the operator's clock, and then on each
 // system's.
 pub fn local_times(finder: Finder, window: Size) -> Text {
+  if finder.period is some(period) {
+    lasting_times(finder, period, window)
+  } else {
+    plain_times(finder, window)
+  }
+}
+
+fn plain_times(finder: Finder, window: Size) -> Text {
   // The table has a row for each system, with this window on that system's clock beside its name.
   claim before unicode.format_table(table_rows, _) {
     table_rows.size == finder.chosen.size and every position, id in finder.chosen {
@@ -32,16 +45,60 @@ pub fn local_times(finder: Finder, window: Size) -> Text {
 
   warning = if finder.overtaken()[window] { "\n{overtaken_warning}" } else { "" }
   """
-    Weekly window of {hours.format_length(span.length)}: {hours.format_span(span)} ({finder.clock.label()})
+    {heading(finder, span)}
     {validity(finder)}{warning}
 
     {unicode.format_table(rows, [])}
     """
 }
 
+fn lasting_times(finder: Finder, period: Period, window: Size) -> Text {
+  span = finder.windows[window]
+  clocks = List.filled_by(finder.chosen.size, position => finder.member(position).clock)
+  var text = "{heading(finder, span)}\n{validity(finder)}\n"
+  for season in lasting.seasons(period, finder.clock, clocks) {
+    match season.coverage(span) {
+      :whole => text.add("\n{season_heading(season)}\n{season_table(finder, season, span)}")
+      :part => text.add("\n{season_heading(season)}\n{partial_warning}\n")
+      :nothing => {}
+    }
+  }
+
+  text
+}
+
+fn season_heading(season: Season) -> Text {
+  clock = season.own
+  "From {clock.format(season.start)} to {clock.format(season.end)} ({clock.label()})"
+}
+
+fn season_table(finder: Finder, season: Season, window: Span) -> Text {
+  rows: List<List<Text>> = List.filled_by(finder.chosen.size, position => [
+    hours.format_span(season.local_window(window, position)),
+    finder.member(position).name,
+    season.others[position].label(),
+  ])
+
+  unicode.format_table(rows, [])
+}
+
+fn heading(finder: Finder, window: Span) -> Text {
+  length = hours.format_length(window.length)
+  "Weekly window of {length}: {hours.format_span(window)} ({own_zone(finder)})"
+}
+
+// Names the clock that the windows are on. For lasting windows, it has no one offset.
+pub fn own_zone(finder: Finder) -> Text {
+  if finder.period is none { finder.clock.label() } else { finder.clock.name }
+}
+
 // Says from when to when the windows hold, on the operator's clock.
 pub fn validity(finder: Finder) -> Text {
   since = finder.clock.format(finder.clock.read_at)
+  if finder.period is some(period) {
+    return "Valid {since} to the end of {period.last_day}, through every clock change"
+  }
+
   (change, zone_name) =
     finder.next_clock_change() else return "Valid from {since} (no clock change is due)"
   "Valid {since} to {finder.clock.format(change)} (clocks change: {zone_name})"

@@ -25,3 +25,10 @@ pub const catalog_text = """
   order-queue,Asia/Tokyo,Mon 06:00-12:00; Thu 04:00-07:00
   payroll,America/Chicago,Sat 08:00-14:00
   """
+
+// New York's clocks change on 2027-03-14 at 07:00 UTC, and Tokyo's never do.
+pub const gateway_and_queue = """
+  name,zone,hours
+  auth-gateway,America/New_York,Sun 17:00-21:00; Tue-Thu 15:00-17:00
+  order-queue,Asia/Tokyo,Mon 06:00-12:00; Wed-Thu 04:00-07:00
+  """
