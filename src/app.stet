@@ -2,11 +2,16 @@
 import idmap { Id }
 import ./catalog { System }
 import ./finder { Finder }
+import ./period { Period }
 import ./report
 import ./runs { is_first_longest }
 
+// The period that the lasting view covers, or the reason why there can't be such a view.
+pub type Outlook = covers(Period) | refused(Text)
+
 pub type App {
   pub readonly finder: Finder,
+  pub readonly outlook: Outlook,
   pub typed: Text = "",
   // The systems that match `typed` and aren't in the set yet, with the best first.
   pub readonly matches: List<Id<System>> = [],
@@ -17,6 +22,7 @@ pub type App {
   // The last window that was copied out, or empty if none has been.
   pub readonly copied: Text = "",
   pub is_showing_copy: Bool = false,
+  pub is_showing_refusal: Bool = false,
 }
   // Each change to the set selects the longest window.
   claim every method {
@@ -25,8 +31,8 @@ pub type App {
     }
   }
 
-pub fn App.new(take finder: Finder) -> App {
-  var app = App { finder }
+pub fn App.new(take finder: Finder, take outlook: Outlook) -> App {
+  var app = App { finder, outlook }
   app.search()
   app
 }
@@ -70,6 +76,18 @@ pub fn App.remove_selected(edit self) {
   @after_set_change()
 }
 
+// Goes from the plain view to the lasting one, or back.
+pub fn App.switch_view(edit self) {
+  @is_showing_copy = false
+  match @outlook {
+    :covers(period) => {
+      @finder.set_period(if @finder.period is none { period } else { none })
+      @select_longest()
+    }
+    :refused(_) => @is_showing_refusal = true
+  }
+}
+
 pub fn App.select_window(edit self, position: Size) { @selected_window = position }
 
 pub fn App.copy_selected(edit self) {
@@ -84,5 +102,7 @@ pub fn App.copy_selected(edit self) {
 
 fn App.after_set_change(edit self) {
   @search()
-  @selected_window = runs.find_longest(@finder.windows) else 0
+  @select_longest()
 }
+
+fn App.select_longest(edit self) { @selected_window = runs.find_longest(@finder.windows) else 0 }

@@ -134,6 +134,11 @@ fn cell(row: csv.Reader, column: Str) -> Text {
   unicode.trim(row.get(column) else panic("the header has every column"))
 }
 
+// Returns a clock for each zone that some system is in.
+pub fn Catalog.clocks(self) -> List<ZoneClock> {
+  Map.of(@systems.values, system => (system.clock.name, system.clock)).values()
+}
+
 // Returns the systems whose names have the typed letters in order, with the best match first.
 pub fn Catalog.search(self, typed: Str) -> List<Id<System>> {
   ranked = fuzzy.query(typed).best_match_indexes(@names, @names.size).map(at => @systems.id_at(at))

@@ -10,10 +10,11 @@ import time
 import tzdata
 import zone
 import extra/term_ui as ui
-import ./app { App }
+import ./app { App, Outlook }
 import ./catalog { Catalog, is_set_at }
 import ./clocks { ZoneClock, is_reading }
 import ./finder { Finder }
+import ./period { Period }
 import ./styles
 import ./view
 
@@ -99,6 +100,26 @@ fn load(options: Options) -> Finder {
   Finder.new(systems, clock)
 }
 
+// What `load` checks of the clocks at one moment has to hold all through the period.
+fn lasting_period(finder: Finder) -> Period {
+  period = Period.new(finder.clock) catch e { fail Failure { message: "{e}" } }
+  for clock in finder.catalog.clocks() {
+    _ = period.seasons(finder.clock, [clock]) catch e {
+      fail Failure {
+        message: "in part of the period, {e.name} isn't a whole number of minutes from UTC",
+      }
+    }
+  }
+
+  period
+}
+
+fn start(options: Options) -> App {
+  finder = load(options)
+  outlook = Outlook.covers(lasting_period(finder)) catch e { Outlook.refused("{e.message}") }
+  App.new(finder, outlook)
+}
+
 // Takes over the terminal, runs the view until it ends, and then puts the terminal back.
 fn run_on_screen(edit app: App) -> ui.Ending {
   // With the mouse off, the terminal's own selection works.
@@ -116,7 +137,7 @@ fn run_on_screen(edit app: App) -> ui.Ending {
 
 fn main() -> u8 {
   options = cli.read<Options>("window-finder") catch e { return cli.report(e) }
-  var app = App.new(load(options)) catch e { return io.report(2, "window-finder: {e.message}") }
+  var app = start(options) catch e { return io.report(2, "window-finder: {e.message}") }
   ending = run_on_screen(edit app) catch e {
     return io.report(1, "window-finder: can't use the terminal: {e}")
   }

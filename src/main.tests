@@ -3,6 +3,7 @@ import codec
 import sockets { FakeSignals }
 import system { FakeDisk, FakeEnv, FakeLog, FakeStdin, FakeStdout }
 import unix { FakeTerminal }
+import ./operator { ctrl_t }
 import ./samples { catalog_text }
 
 fn disk_with_catalog() -> FakeDisk {
@@ -167,6 +168,30 @@ test "a date is refused if the operator's zone or one in the catalog had an offs
   Fs.files["systems.csv"] = copy "name,zone,hours\na,{listed_zone},all week".bytes
   Env.arguments = ["systems.csv", "--zone", own_zone, "--on", "1970-01-01"]
   expect run_with_keys("") == 2 and has_logged("Africa/Monrovia isn't a whole number of minutes")
+}
+
+test "Ctrl-T shows the windows that last for a year" {
+  expect run_with_keys("auth\r{ctrl_t}\t\r") == 0
+  expect printed_at_end().contains("""
+    Weekly window of 3h: Sun 22:00-Mon 01:00 (local time)
+    Valid 2027-01-07 00:00 to the end of 2028-01-07, through every clock change
+
+    From 2027-01-07 00:00 to 2027-03-14 07:00 (local time, UTC+00:00)
+    """)
+}
+
+test "if there can't be a lasting view, Ctrl-T says why, and the plain view still works" {
+  // Santiago went back to its own mean time in July 1916.
+  (own_zone, listed_zone, date, reason) = each(
+    ("America/Santiago", "UTC", "1916-01-01", "America/Santiago isn't a whole number of minutes"),
+    ("UTC", "America/Santiago", "1916-01-01", "America/Santiago isn't a whole number of minutes"),
+    ("UTC", "UTC", "9999-06-01", "has to end before 9999-12-31"),
+  )
+  Fs.files["systems.csv"] = copy "name,zone,hours\na,{listed_zone},all week".bytes
+  Env.arguments = ["systems.csv", "--zone", own_zone, "--on", date]
+  Stdin.after(500ms, "a\r\t{ctrl_t}")
+  expect run_with_keys("\r\r") == 0 and Stdout.out.contains(reason)
+  expect printed_at_end().contains("all week") and not printed_at_end().contains("From ")
 }
 
 test "Ctrl-C isn't a success" { expect run_with_keys("\x03") == 130 }

@@ -1,4 +1,5 @@
 // Drives the view with no terminal, and reads back what it shows.
+import time
 import tzdata
 import extra/term_ui as ui
 import extra/tui
@@ -6,6 +7,7 @@ import ./app { App }
 import ./catalog { Catalog }
 import ./clocks { ZoneClock }
 import ./finder { Finder }
+import ./period { Period }
 import ./samples { catalog_text, winter }
 import ./styles
 import ./view
@@ -15,6 +17,7 @@ pub const down = "\x1b[B"
 pub const shift_tab = "\x1b[Z"
 pub const delete = "\x1b[3~"
 pub const escape = "\x1b"
+pub const ctrl_t = "\x14"
 
 // What a terminal sends when this text is pasted.
 pub fn paste(text: Str) -> Text { "\x1b[200~{text}\x1b[201~" }
@@ -26,10 +29,12 @@ pub fn Operator.new(
   now: Moment = winter(),
   zone_name: Str = "UTC",
   catalog: Str = catalog_text,
+  until: time.Date? = none,
 ) -> Operator {
   rules = tzdata.load(zone_name) else panic("{zone_name} isn't a zone")
   finder = Finder.new(Catalog.parse(catalog, now), ZoneClock.at(now, zone_name, rules))
-  Operator { app: App.new(finder), session: ui.Session.new(size, styles.theme) }
+  outlook = app.Outlook.covers(Period.new(finder.clock, until))
+  Operator { app: App.new(finder, outlook), session: ui.Session.new(size, styles.theme) }
 }
 
 pub fn Operator.press(edit self, keys: Str) -> tui.Frame {

@@ -31,14 +31,16 @@ pub fn show(edit app: App) {
   if has_legend { overtaken_legend() }
   ui.row(gap: 2, () => {
     // These keys are the widgets' own, so `key_help` doesn't list them.
-    ui.label("tab next panel  ↑↓ choose", style: styles.muted)
+    ui.text("tab next panel  ↑↓ choose", style: styles.muted)
     ui.key_help()
   })
 
   ui.autofocus("search")
   if not app.typed.is_empty() and ui.is_pressed(:escape, help: "clear") { app.typed.clear() }
+  switch_key(edit app)
   quit_key()
   if app.is_showing_copy { copy_dialog(edit app) }
+  if app.is_showing_refusal and app.outlook is :refused(reason) { refusal_dialog(edit app, reason) }
 
   // No letter is a shortcut, so a name can be typed or pasted wherever the focus is.
   ui.on_event(event => {
@@ -60,15 +62,21 @@ fn as_one_line(pasted: Str) -> Text {
   editor.text().trim_end_chars("\n").replace("\n", " ")
 }
 
+fn switch_key(edit app: App) {
+  other_view = if app.finder.period is none { "lasting" } else { "plain" }
+  if ui.is_pressed(:char('t'), mods: :ctrl, help: other_view) { app.switch_view() }
+}
+
 fn quit_key() {
   if ui.is_pressed(:char('q'), mods: :ctrl, help: "quit") { ui.quit() }
 }
 
 fn hint(text: Str) { ui.text(text, style: styles.muted) }
 
-// Within a week of a clock change, a window may not come around again before it moves.
+// Within a week of a clock change, a plain window may not come around again before it moves.
 fn validity_line(app: App) {
-  is_near = app.finder.next_clock_change() is some((change, _))
+  is_near = app.finder.period is none
+    and app.finder.next_clock_change() is some((change, _))
     and change - app.finder.clock.read_at <= 7 * 24h
   ui.text(report.validity(app.finder), style: if is_near { styles.warning } else { styles.muted })
 }
@@ -123,6 +131,10 @@ fn windows_panel(edit app: App) {
   ui.panel("Shared windows", width: :fill, height: :fill, () => ui.with_size((width, _) => {
     if app.finder.chosen.is_empty() { return hint("Add a system to see its windows.") }
     if app.finder.windows.is_empty() {
+      if app.finder.period is not none and app.finder.has_plain_windows() {
+        return hint("No window lasts through the clock changes. Ctrl-T shows the plain ones.")
+      }
+
       return hint("No minute is allowed by every system. Tab to the set, and remove one.")
     }
 
@@ -188,6 +200,19 @@ fn copy_dialog(edit app: App) {
     ui.text(app.copied.trim_end())
     if ui.is_pressed(:escape, help: "close") or ui.is_pressed(:enter) {
       app.is_showing_copy = false
+    }
+
+    switch_key(edit app)
+    quit_key()
+    ui.key_help()
+  })
+}
+
+fn refusal_dialog(edit app: App, reason: Str) {
+  ui.dialog("refusal", "No lasting view", width: :fill, gap: 1, () => {
+    ui.text(reason)
+    if ui.is_pressed(:escape, help: "close") or ui.is_pressed(:enter) {
+      app.is_showing_refusal = false
     }
 
     quit_key()

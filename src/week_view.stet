@@ -5,6 +5,7 @@ import extra/tui { Style }
 import ./app { App }
 import ./finder { hours_in, is_allowed_in, is_shared }
 import ./hours
+import ./report
 import ./runs { is_first_longest }
 import ./schedule { Schedule }
 import ./strip { CellMinutes }
@@ -25,13 +26,17 @@ fn Layout.fitting(width: Size) -> Layout {
 }
 
 pub fn show(edit app: App) {
-  ui.panel("Week in {app.finder.clock.label()}", height: :fill, () => ui.with_size((width, _) => {
-    layout = Layout.fitting(width)
-    layout.day_headings()
-    window_strips(app, layout)
-    ui.separator()
-    member_strips(edit app, layout)
-  }))
+  ui.panel(
+    "Week in {report.own_zone(app.finder)}",
+    height: :fill,
+    () => ui.with_size((width, _) => {
+      layout = Layout.fitting(width)
+      layout.day_headings()
+      window_strips(app, layout)
+      ui.separator()
+      member_strips(edit app, layout)
+    }),
+  )
 }
 
 // The longest window has a row of its own, so that it stands out without color too.

@@ -1,0 +1,122 @@
+// The lasting view, and Ctrl-T.
+import screen_io { ScreenIo }
+import extra/term_ui as ui
+import extra/tui
+import ./operator {
+  Operator, ctrl_t, delete, down, shift_tab, single_spaced, strip_of, up, window_rows,
+}
+import ./samples { date, gateway_and_queue, moment }
+
+const lasting_rows: List<Text> = [
+  "Tue 20:00-Tue 21:00 1h",
+  "Wed 20:00-Wed 21:00 1h",
+  "Sun 22:00-Mon 01:00 3h longest",
+]
+
+const valid_line = "Valid 2027-01-07 00:00 to the end of 2027-12-31, through every clock change"
+
+// This starts in the plain view, with an empty set.
+fn operator_for(catalog: Str, zone_name: Str = "UTC", size: (Int, Int) = (80, 24)) -> Operator {
+  now = samples.clock_on("2027-01-07", zone_name).read_at
+  Operator.new(size, now, zone_name, catalog, date("2027-12-31"))
+}
+
+fn highlighted(frame: tui.Frame) -> Text { single_spaced(ui.highlighted_text(frame)) }
+
+test "the lasting view lists the windows that last, and says for how long" {
+  var operator = operator_for(gateway_and_queue)
+  frame = operator.press("{ctrl_t}auth\roq\r\t")
+  expect window_rows(frame) == lasting_rows and frame.text().contains(valid_line)
+  expect highlighted(frame) == lasting_rows[2]
+
+  _ = operator.press("\r")
+  expect operator.app.copied.starts_with(
+    "Weekly window of 3h: Sun 22:00-Mon 01:00 (UTC)\n{valid_line}\n\nFrom "
+  )
+  expect ScreenIo.write.calls.map(call => call.args.text)
+    == [tui.copy_to_clipboard(operator.app.copied)]
+
+  expect highlighted(operator.press("\r\t{up}{delete}{shift_tab}"))
+    == "Sun 21:00-Mon 03:00 6h longest"
+}
+
+test "a system's strip has what it allows throughout" {
+  // At this width, a cell is an hour.
+  var operator = operator_for(gateway_and_queue, size: (200, 24))
+  cells = strip_of(operator.press("auth\roq\r{ctrl_t}"), "auth-gateway").char_list()
+  expect List.filled_by(cells.size, hour => hour).filter(hour => cells[hour] is '█' | '▒')
+    == [0, 24 + 20, 48 + 20, 72 + 20, 144 + 22, 144 + 23]
+  expect not cells.has('▒')
+}
+
+test "the week is titled without an offset" {
+  var operator = operator_for(gateway_and_queue, "Europe/Berlin")
+  expect operator.press(ctrl_t).text().contains("Week in Europe/Berlin ─")
+}
+
+test "Ctrl-T selects the longest window, and the marks and the red line go and come back" {
+  var operator = Operator.new(now: moment("2027-03-08T00:00:00Z"), catalog: gateway_and_queue)
+  plain = operator.press("auth\roq\r\t")
+  expect window_rows(plain).map(row => row.contains("!")) == [false, false, true]
+  expect plain.text().contains("! = the clocks change")
+  expect highlighted(operator.press(up + up)) == "Tue 20:00-Tue 22:00 2h"
+
+  frame = operator.press(ctrl_t)
+  expect window_rows(frame) == lasting_rows and highlighted(frame) == lasting_rows[2]
+  expect frame.text().contains("Valid 2027-03-08 00:00 to the end of 2028-03-07, through")
+  expect not frame.text().contains("!")
+  expect not frame.runs().any(row => row.any(run => run.style.color is :red))
+
+  _ = operator.press("\r\r{up}")
+  expect not operator.app.copied.contains("Warning")
+  expect operator.press(ctrl_t).runs() == plain.runs()
+}
+
+test "Ctrl-T works wherever the focus is, and keeps the set and the search" {
+  var operator = Operator.new()
+  _ = operator.press("auth\roq\rbil{down}{each("", "\t", shift_tab, "\t\r")}")
+  focus = if operator.app.is_showing_copy { "windows" } else { operator.session.focused_name() }
+  frame = operator.press(ctrl_t)
+  expect frame.text().contains("through every clock change") and not operator.app.is_showing_copy
+  expect operator.set() == ["auth-gateway", "order-queue"]
+  expect operator.app.typed == "bil" and operator.app.selected_match == 1
+  expect operator.session.focused_name() == focus
+}
+
+// Returns all that the panel of windows says.
+fn windows_text(frame: tui.Frame) -> Text { window_rows(frame).join(" ") }
+
+test "a set with only plain windows points to Ctrl-T, from 44 by 24 up" {
+  var operator =
+    operator_for("name,zone,hours\na,America/New_York,Sat 02:00-03:00", size: (each(44..=80), 24))
+  expect windows_text(operator.press("{ctrl_t}a\r"))
+    == "No window lasts through the clock changes. Ctrl-T shows the plain ones."
+  expect windows_text(operator.press(ctrl_t)) == "Sat 07:00-Sat 08:00 1h longest"
+}
+
+test "a set with no windows at all doesn't point to Ctrl-T" {
+  var operator = Operator.new()
+  expect windows_text(operator.press(ctrl_t)).starts_with("Add a system")
+  expect windows_text(operator.press("auth\rpay\r")).starts_with("No minute is allowed")
+}
+
+// Returns the key help as one line. It wraps in a column of its own, beside the widgets' keys.
+fn key_help(frame: tui.Frame) -> Text {
+  screen = frame.text()
+  help = screen.cut_text("\ntab ").1 else panic("there's no key help")
+  help.words().filter(word => not ["next", "panel", "↑↓", "choose"].has(word)).join(" ")
+}
+
+test "the Valid line and Ctrl-T's help can be read in full from 44 by 24 up" {
+  set_time_limit(120s)
+
+  var operator = operator_for(gateway_and_queue, size: (each(44..=100), 24))
+  _ = operator.press("auth\roq\r")
+  for keys in ["", "\t", "\t", "x", "\t", "\t"] {
+    expect key_help(operator.press(keys)).contains("ctrl+t lasting")
+    frame = operator.press(ctrl_t)
+    expect single_spaced(frame.text()).contains(valid_line)
+    expect key_help(frame).contains("ctrl+t plain")
+    _ = operator.press(ctrl_t)
+  }
+}
