@@ -10,7 +10,7 @@ import time
 import tzdata
 import zone
 import extra/term_ui as ui
-import ./app { App, Outlook }
+import ./app { App }
 import ./catalog { Catalog, is_set_at }
 import ./clocks { ZoneClock, is_reading }
 import ./finder { Finder }
@@ -23,10 +23,14 @@ data Options {
   catalog: cli.File,  // a CSV file with the columns name, zone and hours
   zone: Text?,  // your time zone, such as Europe/London, if it isn't this machine's
   on: time.Date?,  // use the clocks as they are at the start of this day, and not as they are now
+  until: time.Date?,  // start with the windows that last to the end of this day
 }
 
 Options is cli.Cli {
-  catalog as "CATALOG", zone as "--zone ZONE", on as "--on YYYY-MM-DD"
+  catalog as "CATALOG",
+  zone as "--zone ZONE",
+  on as "--on YYYY-MM-DD",
+  until as "--until YYYY-MM-DD"
 }
 
 // How long the program has to finish after a signal such as SIGTERM.
@@ -101,8 +105,8 @@ fn load(options: Options) -> Finder {
 }
 
 // What `load` checks of the clocks at one moment has to hold all through the period.
-fn lasting_period(finder: Finder) -> Period {
-  period = Period.new(finder.clock) catch e { fail Failure { message: "{e}" } }
+fn lasting_period(finder: Finder, options: Options) -> Period {
+  period = Period.new(finder.clock, options.until) catch e { fail Failure { message: "{e}" } }
   for clock in finder.catalog.clocks() {
     _ = period.seasons(finder.clock, [clock]) catch e {
       fail Failure {
@@ -116,8 +120,15 @@ fn lasting_period(finder: Finder) -> Period {
 
 fn start(options: Options) -> App {
   finder = load(options)
-  outlook = Outlook.covers(lasting_period(finder)) catch e { Outlook.refused("{e.message}") }
-  App.new(finder, outlook)
+  period = lasting_period(finder, options) catch e {
+    // Without --until, the operator may only want the plain view.
+    if options.until is not none { fail e }
+    return App.new(finder, :refused("{e.message}"))
+  }
+
+  var app = App.new(finder, :covers(period))
+  if options.until is not none { app.switch_view() }
+  app
 }
 
 // Takes over the terminal, runs the view until it ends, and then puts the terminal back.

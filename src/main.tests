@@ -180,6 +180,40 @@ test "Ctrl-T shows the windows that last for a year" {
     """)
 }
 
+test "--until starts in the lasting view, with that last day" {
+  last_day = each("2027-01-21", "2027-12-31", "2029-01-07")
+  Env.arguments = ["systems.csv", "--zone", "UTC", "--on", "2027-01-07", "--until", last_day]
+  expect run_with_keys("auth\r\t\r{each("", "{ctrl_t}{ctrl_t}\r")}") == 0
+  expect printed_at_end().contains("Valid 2027-01-07 00:00 to the end of {last_day}, through")
+}
+
+test "an --until that's too near or too far is refused, with the range that's allowed" {
+  last_day = each("2027-01-20", "2029-01-08", "2026-12-31", "9999-12-31", "0000-01-01")
+  Env.arguments = ["systems.csv", "--on", "2027-01-07", "--until", last_day]
+  expect run_with_keys("") == 2
+  expect has_logged("14 to 731 days after 2027-01-07, so from 2027-01-21 to 2029-01-07")
+}
+
+test "an --until that isn't a date is refused" {
+  Env.arguments = ["systems.csv", "--on", "2027-01-07", "--until", "2027-02-30"]
+  expect run_with_keys("") == 2 and has_logged("--until")
+}
+
+test "without --on, --until counts from today in the operator's zone" {
+  // It's 2027-03-01 in UTC, but still February in Pago Pago.
+  (zone_name, exit_code) = each(("UTC", 2), ("Pacific/Pago_Pago", 0))
+  Env.arguments = ["systems.csv", "--zone", zone_name, "--until", "2027-03-14"]
+  expect run_with_keys("") == exit_code
+}
+
+test "--until is refused if its period has an offset with seconds" {
+  (last_day, exit_code) = each(("1916-06-01", 0), ("1916-12-31", 2))
+  Fs.files["systems.csv"] = copy "name,zone,hours\na,America/Santiago,all week".bytes
+  Env.arguments = ["systems.csv", "--on", "1916-01-01", "--until", last_day]
+  expect run_with_keys("a\r") == exit_code
+  expect has_logged("America/Santiago isn't a whole number of minutes") == (exit_code == 2)
+}
+
 test "if there can't be a lasting view, Ctrl-T says why, and the plain view still works" {
   // Santiago went back to its own mean time in July 1916.
   (own_zone, listed_zone, date, reason) = each(
