@@ -54,13 +54,13 @@ fn operator_zone(name: Text?) -> zone.Zone {
 }
 
 // The machine's zone has the machine's rules, and the catalog's zones have the built-in ones. If
-// they put one zone at two offsets, one of them is out of date, and there's no telling which.
-fn check_machine_zone(clock: ZoneClock, listed: Catalog) {
+// they put one zone at two offsets, one of them is out of date, and there's no telling which. So
+// none of `differing`, whose offsets aren't the machine's, may be the machine's own zone.
+fn check_machine_zone(differing: [ZoneClock]) {
   // The machine's zone has no name, so it's recognized by its file.
   machine_file = system.time_zone()
-  offsets_by_zone = Map.of(listed.systems.values, each => (each.clock.name, each.clock.offset))
-  for name, offset in offsets_by_zone {
-    if offset != clock.offset and system.time_zone_named(name) == machine_file {
+  for name in differing.map(clock => clock.name) {
+    if system.time_zone_named(name) == machine_file {
       fail Failure {
         message: "this machine and this program disagree about the time in {name}, so update the older one's rules, or use the program's with --zone {name}",
       }
@@ -100,21 +100,28 @@ fn load(options: Options) -> Finder {
     fail Failure { message: "can't read the catalog: {e}" }
   }
 
-  if options.zone is none { check_machine_zone(clock, systems) }
+  if options.zone is none {
+    check_machine_zone(systems.clocks().filter(other => other.offset != clock.offset))
+  }
+
   Finder.new(systems, clock)
 }
 
 // What `load` checks of the clocks at one moment has to hold all through the period.
 fn lasting_period(finder: Finder, options: Options) -> Period {
   period = Period.new(finder.clock, options.until) catch e { fail Failure { message: "{e}" } }
+  var differing = List<ZoneClock>()
   for clock in finder.catalog.clocks() {
-    _ = period.seasons(finder.clock, [clock]) catch e {
+    seasons = period.seasons(finder.clock, [clock]) catch e {
       fail Failure {
         message: "in part of the period, {e.name} isn't a whole number of minutes from UTC",
       }
     }
+
+    if seasons.any(season => season.others[0].offset != season.own.offset) { differing.push(clock) }
   }
 
+  if options.zone is none { check_machine_zone(differing) }
   period
 }
 

@@ -69,6 +69,34 @@ test "a machine whose rules for its own zone are out of date is refused" {
   expect exit_code == 2 and has_logged("--zone America/Vancouver")
 }
 
+test "there's no lasting view if the machine's rules for its own zone differ later in the period" {
+  // These agree until Los Angeles's clocks go back on 2027-11-07.
+  install_zone("America/Vancouver", rules_of: "America/Los_Angeles")
+  Env.vars["TZ"] = "America/Vancouver"
+  Fs.files["systems.csv"] = copy "name,zone,hours\na,America/Vancouver,Sat 02:00-04:00".bytes
+  Env.arguments = ["systems.csv", "--on", "2027-07-07"]
+  expect run_with_keys("a\r{ctrl_t}") == 0 and Stdout.out.contains("disagree about the time")
+}
+
+test "--until is refused just if the two sets of rules for the operator's zone differ by then" {
+  install_zone("America/Vancouver", rules_of: "America/Los_Angeles")
+  Env.vars["TZ"] = "America/Vancouver"
+  Fs.files["systems.csv"] = copy "name,zone,hours\na,America/Vancouver,Sat 02:00-04:00".bytes
+  (last_day, extra, exit_code) = each(
+    ("2027-11-06", "", 0),
+    ("2027-11-07", "", 2),
+    ("2027-11-07", "--zone America/Vancouver", 0),
+  )
+  command = "systems.csv --on 2027-07-07 --until {last_day} {extra}"
+  Env.arguments = command.words().map(word => Text(word))
+  expect run_with_keys("a\r\t\r") == exit_code
+  if exit_code == 0 {
+    expect printed_at_end().contains("window of 2h: Sat 02:00-Sat 04:00")
+  } else {
+    expect has_logged("--zone America/Vancouver")
+  }
+}
+
 // Some of these agree all year, some for part of it, and some never.
 table Place   | zone_name: Str {
   vancouver   | "America/Vancouver"
