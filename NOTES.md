@@ -23,7 +23,7 @@ None.
 - The plain view shows one week, with every zone's offset taken at one moment. The screen says until when that holds: the next clock change in the operator's zone or in that of a system in the set.
 - The period's first day is the date on my clock when the clocks are read. The minute that's under way then counts as shown, and the last day ends when the next one first starts.
 - The lasting view's week is titled with my zone's name, without an offset.
-- Ctrl-T also works while a copy is shown, and closes it. Up and Down scroll a long copy in either view.
+- Ctrl-T also works while a copy is shown, and closes it. Up and Down scroll only a lasting copy. Page Up and Page Down scroll either kind.
 - A change of a zone's abbreviation alone isn't a clock change, and doesn't cut a season.
 - Sets don't reach 1,000 systems, so a copy is sent whole, with no warning about its size.
 - An empty set has no windows, and not the whole week.

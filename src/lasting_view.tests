@@ -120,3 +120,43 @@ test "the Valid line and Ctrl-T's help can be read in full from 44 by 24 up" {
     _ = operator.press(ctrl_t)
   }
 }
+
+const two_windows = "name,zone,hours\na,America/Los_Angeles,Tue 01:00-03:00; Sun 00:00-06:00"
+
+// Returns the rows of the copy that are in sight, with one space between words.
+fn copy_rows(frame: tui.Frame) -> List<Text> {
+  screen = frame.text()
+  dialog = screen.cut_text("╭ Local times").1 else panic("no copy is shown")
+  rows = dialog.lines()[1..].map(line => single_spaced(line.replace("│", "").replace("┃", "")))
+
+  // A blank row follows the hint, and another comes before the key help.
+  first = rows.find_where(row => row.is_empty()) else panic("there's no gap")
+  help = rows.find_where(row => row.contains("close")) else panic("there's no key help")
+  copy rows[first + 1..help - 1]
+}
+
+test "all of a long copy can be read with Down, and Up goes back" {
+  extra_rows = List.filled_by(each(0, 3), number => "\nb{number},Europe/Berlin,all week")
+  size = (each(44, 45, 60, 80), 24)
+  var operator = operator_for(two_windows + extra_rows.join(""), "America/New_York", size)
+  top = operator.press("{ctrl_t}{"\r".repeat(1 + extra_rows.size)}\t\r")
+
+  // Each Down brings one more row into sight, until the end.
+  var seen = copy_rows(top), last = copy_rows(top), steps = 0
+  loop {
+    rows = copy_rows(operator.press(down))
+    if rows == last { break }
+    seen.push(rows[rows.size - 1])
+    (last, steps) = (rows, steps + 1)
+  }
+
+  expect single_spaced(seen.join(" ")) == single_spaced(operator.app.copied)
+  expect operator.press(up.repeat(steps)).text() == top.text()
+  expect ScreenIo.write.calls.size == 1
+}
+
+test "each copy is shown from its top" {
+  var operator = operator_for(two_windows, "America/New_York", (44, 24))
+  frame = operator.press("{ctrl_t}a\r\t\r{down.repeat(20)}\r{up}\r")
+  expect copy_rows(frame)[0].starts_with("Weekly window of 2h: Tue 04:00")
+}

@@ -197,7 +197,12 @@ fn send_copy(edit app: App) {
 fn copy_dialog(edit app: App) {
   ui.dialog("copy", "Local times", width: :fill, gap: 1, () => {
     hint("Sent to the terminal's clipboard. This is also printed when you quit.")
-    ui.text(app.copied.trim_end())
+    if app.finder.period is none {
+      ui.text(app.copied.trim_end())
+    } else {
+      scrolling_text(app.copied.trim_end())
+    }
+
     if ui.is_pressed(:escape, help: "close") or ui.is_pressed(:enter) {
       app.is_showing_copy = false
     }
@@ -206,6 +211,12 @@ fn copy_dialog(edit app: App) {
     quit_key()
     ui.key_help()
   })
+}
+
+// A lasting copy can have thousands of lines, and a list only lays out those in sight.
+fn scrolling_text(text: Str) {
+  lines = text.lines()
+  ui.scroll_list("lines", lines.size, height: :fit, row => ui.text(lines[row]))
 }
 
 fn refusal_dialog(edit app: App, reason: Str) {
