@@ -1,5 +1,5 @@
 // Types into the built program, PROGRAM, on a terminal of its own, with a catalog of 100,000
-// systems.
+// systems, and then with 200 in a lasting set.
 import exec
 import io
 import net
@@ -24,8 +24,7 @@ fn save_catalog() {
   io.save("systems.csv", text)
 }
 
-fn main() {
-  save_catalog()
+fn start() -> exec.Child {
   program = settings.program("PROGRAM") else panic("PROGRAM isn't set")
   options = exec.Start {
     input: :terminal,
@@ -37,6 +36,18 @@ fn main() {
   }
 
   :started(child) = exec.start("{program} systems.csv", options) else panic("it didn't start")
+  child
+}
+
+// Reads to the end, since the program can't end while the terminal's buffer is full.
+fn finish(child: exec.Child, terminal: net.Conn) {
+  while tasks.limit_waits(60s, () => terminal.next()) is not none {}
+  if not exec.wait_for_end(child) is :exited(0) { panic("it didn't end cleanly") }
+}
+
+fn run_large_catalog() {
+  save_catalog()
+  child = start()
   terminal = Exec.stream(child, :input) else panic("it has no terminal")
   var screen = tui.Pane.new(80, 24, 0)
   wait_for(terminal, edit screen, "Add a system")
@@ -52,9 +63,50 @@ fn main() {
   terminal.add("\t\r".bytes)
   wait_for(terminal, edit screen, "Mon 07:00-Mon 11:00  system-99980")
   terminal.add("\x11".bytes)  // Ctrl-Q
-
-  // Read to the end, since it can't end while the terminal's buffer is full.
   wait_for(terminal, edit screen, "Sun 15:00-Sun 19:00  mail")
-  while tasks.limit_waits(60s, () => terminal.next()) is not none {}
-  if not exec.wait_for_end(child) is :exited(0) { panic("it didn't end cleanly") }
+  finish(child, terminal)
+}
+
+const changing_zones: [Str; 4] = [
+  "America/New_York", "Europe/Berlin", "America/Santiago", "Australia/Lord_Howe",
+]
+
+fn run_large_lasting_set() {
+  var text = "name,zone,hours\n"
+  for number in 0..200 {
+    text.add("system-{number.zero_pad(3)},{changing_zones[number % 4]},Tue-Thu 00:00-24:00\n")
+  }
+
+  io.save("systems.csv", text)
+  child = start()
+  terminal = Exec.stream(child, :input) else panic("it has no terminal")
+  var screen = tui.Pane.new(80, 24, 0)
+  wait_for(terminal, edit screen, "Add a system")
+  terminal.add("\x14".bytes)  // Ctrl-T
+  wait_for(terminal, edit screen, "through every clock change")
+
+  began = Clock.monotonic()
+  for number in 0..200 {
+    terminal.add("\r".bytes)
+    wait_for(terminal, edit screen, "│system-{number.zero_pad(3)}           ┊")
+  }
+
+  // A key takes under 10 ms here, so this leaves room for a slow machine.
+  if Clock.monotonic() - began > 200 * 150ms { panic("the keys were slow") }
+
+  // Any year has a Tuesday in New York's winter, and a Thursday in Lord Howe's summer.
+  wait_for(terminal, edit screen, "Tue 05:00-Thu 13:00")
+  terminal.add("\t\r".bytes)
+  wait_for(terminal, edit screen, "Weekly window of 56h")
+  terminal.add("\x1b[F".bytes)  // End
+  wait_for(terminal, edit screen, "system-199  Australia/Lord_Howe")
+  terminal.add("\x14".bytes)  // Ctrl-T
+  wait_for(terminal, edit screen, "(clocks change: ")
+  terminal.add("\x11".bytes)  // Ctrl-Q
+  finish(child, terminal)
+}
+
+fn main() {
+  run_large_catalog()
+  run_large_lasting_set()
 }
