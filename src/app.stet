@@ -24,9 +24,10 @@ pub type App {
   pub is_showing_copy: Bool = false,
   pub is_showing_refusal: Bool = false,
 }
-  // Each change to the set selects the longest window.
+  // Each change to the set or of the view selects the longest window.
   claim every method {
-    if @finder.chosen != old @finder.chosen and not @finder.windows.is_empty() {
+    if (@finder.chosen != old @finder.chosen or @finder.period != old @finder.period)
+        and not @finder.windows.is_empty() {
       is_first_longest(@finder.windows, @selected_window)
     }
   }
@@ -78,6 +79,14 @@ pub fn App.remove_selected(edit self) {
 
 // Goes from the plain view to the lasting one, or back.
 pub fn App.switch_view(edit self) {
+  claim if @outlook is :covers(period) {
+    if old @finder.period is none { @finder.period == period } else { @finder.period is none }
+  }
+
+  // The set and the search are kept.
+  claim @finder.chosen == old @finder.chosen and @typed == old @typed
+  claim @matches == old @matches and @selected_match == old @selected_match
+
   @is_showing_copy = false
   match @outlook {
     :covers(period) => {

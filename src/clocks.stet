@@ -52,7 +52,13 @@ pub fn ZoneClock.at(moment: Moment, name: Str, rules: Zone) -> ZoneClock {
 }
 
 // Returns the same zone's clock as it's set at another moment.
-pub fn ZoneClock.read_again(self, moment: Moment) -> ZoneClock { read_clock(moment, @name, @rules) }
+pub fn ZoneClock.read_again(self, moment: Moment) -> ZoneClock {
+  claim if succeeds {
+    result.name == @name and is_reading(result, @rules.value, moment)
+  }
+
+  read_clock(moment, @name, @rules)
+}
 
 fn read_clock(moment: Moment, name: Str, rules: Frozen<Zone>) -> ZoneClock {
   claim fails == (rules.offset_at(moment).seconds % 60 != 0)

@@ -4,7 +4,7 @@ import zone { Zone }
 import ./catalog { Catalog, System }
 import ./clocks { ZoneClock, is_reading, micros_per_minute, minute_shown, next_strikes }
 import ./lasting { allows_throughout }
-import ./period { Period }
+import ./period { Period, Season, is_season_of }
 import ./runs { are_apart }
 import ./schedule { Schedule }
 import ./week { Minute, Span, minutes_per_week, whole_week }
@@ -140,6 +140,64 @@ pub fn Finder.local_window(self, window: Size, position: Size) -> Span {
   @windows[window].shifted(@member(position).clock.ahead_of(@clock))
 }
 
+// Returns the parts of the period between the changes of the operator's clock and the set's.
+pub fn Finder.seasons(self, period: Period) -> List<Season> {
+  claim every season in result { is_season_of(period, season, @clock, @member_clocks()) }
+
+  lasting.seasons(period, @clock, @member_clocks())
+}
+
+pub fn Finder.member_clocks(self) -> List<ZoneClock> {
+  @chosen.map(id => @catalog.systems.at(id).clock)
+}
+
+// The season is one of those of the period and the set, and shows every minute of this window.
+pub spec fn has_whole_window(finder: Finder, season: Season, window: Int) -> Bool {
+  finder.period is some(period)
+    and is_season_of(period, season, finder.clock, finder.member_clocks())
+    and finder.windows.get(window) is some(span)
+    and season.coverage(span) is :whole
+}
+
+// Returns one of the lasting windows, as read in this season on the clock of the system at this
+// position in the set.
+pub fn Finder.local_window_in(self, season: Season, window: Size, position: Size) -> Span {
+  require window < @windows.size and position < @chosen.size
+  proved require has_whole_window(self, season, window)
+
+  spec system = @catalog.systems.at(@chosen[position])
+
+  // It's the same stretch of time, by the zones' own rules at any moment of the season.
+  claim result.length == @windows[window].length
+  claim every moment: Moment {
+    if season.start <= moment < season.end {
+      ahead = system.clock.rules.offset_at(moment).seconds - @clock.rules.offset_at(moment).seconds
+      ((result.start - @windows[window].start) * 60 - ahead) % (minutes_per_week * 60) == 0
+    }
+  }
+
+  // No team is told to take its system down outside the hours that it recorded.
+  claim every minute in 0..minutes_per_week {
+    if result.covers(minute) {
+      any span in system.hours { span.covers(minute) }
+    }
+  }
+
+  ahead = season.others[position].ahead_of(season.own)
+  prove every minute in 0..minutes_per_week {
+    if @windows[window].covers(minute) {
+      lasting.allows_in_season(season, position, system, minute)
+    }
+  } by {
+    if @period is some(period) {
+      prove allows_throughout(period, system, @clock, minute)
+      lasting.season_decides(period, season, @clock, @member_clocks(), position, system, minute)
+    }
+  }
+
+  @windows[window].shifted(ahead)
+}
+
 // Plain windows hold only until one of the clocks that they were worked out from is changed.
 // Returns when that first happens, and the name of its zone.
 pub fn Finder.next_clock_change(self) -> (Moment, Text)? {
@@ -155,7 +213,7 @@ pub fn Finder.next_clock_change(self) -> (Moment, Text)? {
     }
   }
 
-  in_use = [@clock] + @chosen.map(id => @catalog.systems.at(id).clock)
+  in_use = [@clock] + @member_clocks()
   in_use.filter_map(clock => (try clock.next_change, clock.name)).min_by(((moment, _)) => moment)
 }
 

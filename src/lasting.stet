@@ -1,9 +1,9 @@
 // What a system allows through all of a period, whatever the clocks do in it.
 import ./catalog { System }
 import ./clocks { ZoneClock, minute_shown }
-import ./period { Period, Season }
+import ./period { Period, Season, is_season_of, is_shown }
 import ./schedule { Schedule }
-import ./week { whole_week }
+import ./week { Minute, minutes_per_week, whole_week }
 
 // The minute of the week that this clock really shows at `moment`, by its zone's rules.
 spec fn minute_at(clock: ZoneClock, moment: Moment) -> Int {
@@ -17,8 +17,18 @@ pub spec fn allows_throughout(
   clock: ZoneClock,
   minute: Int,
 ) -> Bool {
+  allows_between(period.start, period.end, system, clock, minute)
+}
+
+spec fn allows_between(
+  start: Moment,
+  end: Moment,
+  system: System,
+  clock: ZoneClock,
+  minute: Int,
+) -> Bool {
   every moment: Moment {
-    if period.start <= moment < period.end and minute_at(clock, moment) == minute {
+    if start <= moment < end and minute_at(clock, moment) == minute {
       any span in system.hours { span.covers(minute_at(system.clock, moment)) }
     }
   }
@@ -26,14 +36,68 @@ pub spec fn allows_throughout(
 
 // Returns the minutes on the operator's clock that the system allows throughout the period.
 pub fn hours_throughout(period: Period, clock: ZoneClock, system: System) -> Schedule {
+  claim every minute in 0..minutes_per_week {
+    result.allows(minute) == allows_throughout(period, system, clock, minute)
+  }
+
   local_hours = Schedule.of(system.hours)
+  all_seasons = seasons(period, clock, [system.clock])
   var allowed = Schedule.of([whole_week])
-  for season in seasons(period, clock, [system.clock]) {
+  for done, season in all_seasons {
+    invariant every minute in 0..minutes_per_week {
+      allowed.allows(minute)
+        == every earlier in all_seasons[..done] { allows_in_season(earlier, 0, system, minute) }
+    }
+
     hours = local_hours.shifted(season.own.ahead_of(season.others[0]))
     allowed = allowed.intersection_within(season.shown(), hours)
   }
 
+  prove every minute in 0..minutes_per_week {
+    allowed.allows(minute) == allows_throughout(period, system, clock, minute)
+  } by {
+    prove every season in all_seasons {
+      allows_in_season(season, 0, system, minute)
+        == allows_between(season.start, season.end, system, clock, minute)
+    } by {
+      season_decides(period, season, clock, [system.clock], 0, system, minute)
+    }
+  }
+
   allowed
+}
+
+// If the season shows `minute`, the system allows what its clock at `position` shows then.
+pub spec fn allows_in_season(season: Season, position: Int, system: System, minute: Int) -> Bool {
+  season.others.get(position) is some(theirs)
+    and if is_shown(season, minute) {
+      local = (minute - season.own.offset + theirs.offset).floor_mod(minutes_per_week)
+      any span in system.hours { span.covers(local) }
+    }
+}
+
+// No clock changes in a season, so one test of a minute stands for every time that it's shown.
+pub proof fn season_decides(
+  period: Period,
+  season: Season,
+  clock: ZoneClock,
+  others: [ZoneClock],
+  position: Size,
+  system: System,
+  minute: Minute,
+) {
+  require is_season_of(period, season, clock, others)
+  require position < others.size and identical(others[position], system.clock)
+  claim allows_in_season(season, position, system, minute)
+    == allows_between(season.start, season.end, system, clock, minute)
+
+  local = (minute - season.own.offset + season.others[position].offset).floor_mod(minutes_per_week)
+  prove every moment: Moment {
+    if season.start <= moment < season.end {
+      minute_at(clock, moment) == minute_shown(moment.micros(), season.own.offset * 60)
+        and if minute_at(clock, moment) == minute { minute_at(system.clock, moment) == local }
+    }
+  }
 }
 
 // This is `Period.seasons`, for a period that has been checked against the whole catalog.

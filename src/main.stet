@@ -109,6 +109,10 @@ fn load(options: Options) -> Finder {
 
 // What `load` checks of the clocks at one moment has to hold all through the period.
 fn lasting_period(finder: Finder, options: Options) -> Period {
+  claim if succeeds {
+    Period.new(finder.clock, options.until) returns period and result == period
+  }
+
   period = Period.new(finder.clock, options.until) catch e { fail Failure { message: "{e}" } }
   var differing = List<ZoneClock>()
   for clock in finder.catalog.clocks() {

@@ -1,7 +1,7 @@
 // The time that a lasting window has to hold for, and the seasons that clock changes cut it into.
 import time { Date }
-import ./clocks { ZoneClock }
-import ./week { Span, minutes_per_week }
+import ./clocks { ZoneClock, micros_per_minute, minute_shown }
+import ./week { Minute, Span, minutes_per_week }
 
 // How many days the last day is after the first.
 const usual_days = 365
@@ -29,6 +29,18 @@ Problem is Shown {
 
 // The period starts when the operator's clock was read.
 pub fn Period.new(clock: ZoneClock, until: Date? = none) -> Period {
+  spec today = clock.rules.to_local(clock.read_at).date.day_number()
+  spec last = if until is some(given) { given.day_number() } else { today + 365 }
+
+  // The last day is 14 to 731 days after the first, and before 9999-12-31.
+  claim succeeds == (14 <= last - today <= 731 and last < 2_932_896)
+  claim if succeeds {
+    result.start == clock.read_at
+      and result.last_day.day_number() == last
+      and result.last_day.plus_days(1) is some(next_day)
+      and result.end == clock.rules.start_of_day(next_day)
+  }
+
   first_day = clock.rules.to_local(clock.read_at).date
   last_day = until else first_day.plus_days(usual_days) else fail Problem.past_the_rules
   days = last_day.day_number() - first_day.day_number()
@@ -40,12 +52,77 @@ pub fn Period.new(clock: ZoneClock, until: Date? = none) -> Period {
 
 // A part of the period in which the operator's clock and some others all stay as they're set.
 pub data Season { start: Moment, end: Moment, own: ZoneClock, others: List<ZoneClock> }
+  where start < end
+
+// All through the season, the zone of `clock` really has the offset of `reading`.
+spec fn is_set_through(season: Season, reading: ZoneClock, clock: ZoneClock) -> Bool {
+  reading.name == clock.name and every moment: Moment {
+    if season.start <= moment < season.end {
+      clock.rules.offset_at(moment).seconds == reading.offset * 60
+    }
+  }
+}
+
+// The season is within the period, and has these clocks as they're really set all through it.
+pub spec fn is_season_of(
+  period: Period,
+  season: Season,
+  own: ZoneClock,
+  others: [ZoneClock],
+) -> Bool {
+  period.start <= season.start
+    and season.end <= period.end
+    and is_set_through(season, season.own, own)
+    and season.others.size == others.size
+    and every at, other in others { is_set_through(season, season.others[at], other) }
+}
+
+// One of these clocks changes just as the season ends.
+spec fn ends_at_change(season: Season, own: ZoneClock, others: [ZoneClock]) -> Bool {
+  own.rules.offset_at(season.end).seconds != season.own.offset * 60 or any at, other in others {
+    season.others.get(at) is some(reading)
+      and other.rules.offset_at(season.end).seconds != reading.offset * 60
+  }
+}
 
 // Cuts the period wherever one of these clocks changes. It fails if one of them is ever a fraction
 // of a minute from UTC.
 pub fn Period.seasons(self, own: ZoneClock, others: [ZoneClock]) -> List<Season> {
+  claim if succeeds {
+    every season in result {
+      is_season_of(self, season, own, others)
+        and (season.end == @end or ends_at_change(season, own, others))
+    }
+  }
+
+  // They come in order, and leave out no moment of the period.
+  claim if succeeds {
+    every at in 1..result.size { result[at - 1].end == result[at].start }
+  }
+
+  claim if succeeds {
+    every moment: Moment {
+      if @start <= moment < @end {
+        any season in result { season.start <= moment < season.end }
+      }
+    }
+  }
+
   var seasons = List<Season>(), start = @start
   while start < @end {
+    invariant @start <= start and (seasons.is_empty() or seasons[seasons.size - 1].end == start)
+    invariant every season in seasons {
+      is_season_of(self, season, own, others)
+        and (season.end == @end or ends_at_change(season, own, others))
+    }
+
+    invariant every at in 1..seasons.size { seasons[at - 1].end == seasons[at].start }
+    invariant every moment: Moment {
+      if @start <= moment < start {
+        any season in seasons { season.start <= moment < season.end }
+      }
+    }
+
     season = @season_from(start, own, others)
     start = season.end
     seasons.push(season)
@@ -55,6 +132,13 @@ pub fn Period.seasons(self, own: ZoneClock, others: [ZoneClock]) -> List<Season>
 }
 
 fn Period.season_from(self, start: Moment, own: ZoneClock, others: [ZoneClock]) -> Season {
+  proved require @start <= start < @end
+  claim if succeeds {
+    result.start == start
+      and is_season_of(self, result, own, others)
+      and (result.end == @end or ends_at_change(result, own, others))
+  }
+
   var season = Season { start, end: @end, own: own.read_again(start), others: [] }
   if season.own.next_change is some(change) { season.end = min(season.end, change) }
   for other in others {
@@ -66,30 +150,56 @@ fn Period.season_from(self, start: Moment, own: ZoneClock, others: [ZoneClock]) 
   season
 }
 
+// The operator's clock shows this minute of the week at some moment of the season.
+pub spec fn is_shown(season: Season, minute: Int) -> Bool {
+  any moment: Moment {
+    season.start <= moment < season.end
+      and minute_shown(moment.micros(), season.own.offset * 60) == minute
+  }
+}
+
 // Returns the minutes of the week that the operator's clock shows in this season, however briefly.
 pub fn Season.shown(self) -> Span {
+  claim every minute in 0..minutes_per_week { result.covers(minute) == is_shown(self, minute) }
+
   first = @own.minutes_since_monday(@start)
   last = @own.minutes_since_monday(@end - 1us)
-  Span { start: week.wrap(first), length: min(last - first + 1, minutes_per_week) }
+  span = Span { start: week.wrap(first), length: min(last - first + 1, minutes_per_week) }
+
+  // This names a moment at which each of those minutes is shown.
+  prove every minute in 0..minutes_per_week {
+    if span.covers(minute) { is_shown(self, minute) }
+  } by {
+    spec moment = min(@start + 1m * week.wrap(minute - span.start), @end - 1us)
+    prove @start <= moment < @end and minute_shown(moment.micros(), @own.offset * 60) == minute
+  }
+
+  span
 }
 
 // How much of a window the operator's clock shows in a season.
 pub type Coverage = nothing | part | whole
 
 pub fn Season.coverage(self, window: Span) -> Coverage {
+  claim (result is :whole) == every minute in 0..minutes_per_week {
+    if window.covers(minute) { is_shown(self, minute) }
+  }
+
+  claim (result is :nothing) == every minute in 0..minutes_per_week {
+    if window.covers(minute) { not is_shown(self, minute) }
+  }
+
   shown = @shown()
   var has_shown = false, has_unshown = false
   for minute in 0..minutes_per_week {
+    invariant has_shown
+      == any earlier in 0..minute { window.covers(earlier) and shown.covers(earlier) }
+    invariant has_unshown
+      == any earlier in 0..minute { window.covers(earlier) and not shown.covers(earlier) }
+
     if not window.covers(minute) { continue }
     if shown.covers(minute) { has_shown = true } else { has_unshown = true }
   }
 
   if not has_unshown { :whole } else if has_shown { :part } else { :nothing }
-}
-
-// Returns a window on the operator's clock as it's read on the other clock at this position.
-pub fn Season.local_window(self, window: Span, position: Size) -> Span {
-  require position < @others.size
-
-  window.shifted(@others[position].ahead_of(@own))
 }

@@ -1,8 +1,7 @@
 // Puts what the finder has found into words.
 import unicode
-import ./finder { Finder }
+import ./finder { Finder, has_whole_window }
 import ./hours
-import ./lasting
 import ./period { Period, Season }
 import ./week { Span }
 
@@ -14,6 +13,28 @@ const partial_warning = "Only part of the window falls here. Check its times."
 // Returns the text that's copied out: one window on the operator's clock, and then on each
 // system's.
 pub fn local_times(finder: Finder, window: Size) -> Text {
+  // A plain table has a row for each system, with this window on that system's clock beside its
+  // name.
+  claim before unicode.format_table(table_rows, _) {
+    if finder.period is none {
+      table_rows.size == finder.chosen.size and every position, id in finder.chosen {
+        table_rows[position].get(0) == hours.format_span(finder.local_window(window, position))
+          and table_rows[position].get(1) == finder.catalog.systems.at(id).name
+      }
+    }
+  }
+
+  // A plain "Valid" line has the warning under it if the window is overtaken, and a blank line if
+  // not.
+  claim if finder.overtaken()[window] {
+    result.contains("\n{validity(finder)}\n{overtaken_warning}\n\n")
+  } else if finder.period is none {
+    result.contains("\n{validity(finder)}\n\n")
+  }
+
+  // Every season's table is of this window.
+  claim before season_table(_, _, shown) { shown == window }
+
   if finder.period is some(period) {
     lasting_times(finder, period, window)
   } else {
@@ -22,21 +43,6 @@ pub fn local_times(finder: Finder, window: Size) -> Text {
 }
 
 fn plain_times(finder: Finder, window: Size) -> Text {
-  // The table has a row for each system, with this window on that system's clock beside its name.
-  claim before unicode.format_table(table_rows, _) {
-    table_rows.size == finder.chosen.size and every position, id in finder.chosen {
-      table_rows[position].get(0) == hours.format_span(finder.local_window(window, position))
-        and table_rows[position].get(1) == finder.catalog.systems.at(id).name
-    }
-  }
-
-  // The "Valid" line has the warning under it if the window is overtaken, and a blank line if not.
-  claim if finder.overtaken()[window] {
-    result.contains("\n{validity(finder)}\n{overtaken_warning}\n\n")
-  } else {
-    result.contains("\n{validity(finder)}\n\n")
-  }
-
   span = finder.windows[window]
   rows: List<List<Text>> = List.filled_by(finder.chosen.size, position => {
     system = finder.member(position)
@@ -53,12 +59,13 @@ fn plain_times(finder: Finder, window: Size) -> Text {
 }
 
 fn lasting_times(finder: Finder, period: Period, window: Size) -> Text {
+  proved require finder.period == period
+
   span = finder.windows[window]
-  clocks = List.filled_by(finder.chosen.size, position => finder.member(position).clock)
   var text = "{heading(finder, span)}\n{validity(finder)}\n"
-  for season in lasting.seasons(period, finder.clock, clocks) {
+  for season in finder.seasons(period) {
     match season.coverage(span) {
-      :whole => text.add("\n{season_heading(season)}\n{season_table(finder, season, span)}")
+      :whole => text.add("\n{season_heading(season)}\n{season_table(finder, season, window)}")
       :part => text.add("\n{season_heading(season)}\n{partial_warning}\n")
       :nothing => {}
     }
@@ -72,9 +79,20 @@ fn season_heading(season: Season) -> Text {
   "From {clock.format(season.start)} to {clock.format(season.end)} ({clock.label()})"
 }
 
-fn season_table(finder: Finder, season: Season, window: Span) -> Text {
+fn season_table(finder: Finder, season: Season, window: Size) -> Text {
+  proved require has_whole_window(finder, season, window)
+
+  // The table has a row for each system, with this window on that system's clock beside its name.
+  claim before unicode.format_table(table_rows, _) {
+    table_rows.size == finder.chosen.size and every position, id in finder.chosen {
+      table_rows[position].get(0)
+          == hours.format_span(finder.local_window_in(season, window, position))
+        and table_rows[position].get(1) == finder.catalog.systems.at(id).name
+    }
+  }
+
   rows: List<List<Text>> = List.filled_by(finder.chosen.size, position => [
-    hours.format_span(season.local_window(window, position)),
+    hours.format_span(finder.local_window_in(season, window, position)),
     finder.member(position).name,
     season.others[position].label(),
   ])
