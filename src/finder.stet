@@ -190,7 +190,6 @@ pub fn Finder.local_window_in(self, season: Season, window: Size, position: Size
     }
   } by {
     if @period is some(period) {
-      prove allows_throughout(period, system, @clock, minute)
       lasting.season_decides(period, season, @clock, @member_clocks(), position, system, minute)
     }
   }

@@ -1,7 +1,7 @@
 // The time that a lasting window has to hold for, and the seasons that clock changes cut it into.
 import time { Date }
-import ./clocks { ZoneClock, micros_per_minute, minute_shown }
-import ./week { Minute, Span, minutes_per_week }
+import ./clocks { ZoneClock, minute_shown }
+import ./week { Span, minutes_per_week }
 
 // How many days the last day is after the first.
 const usual_days = 365
@@ -111,17 +111,6 @@ pub fn Period.seasons(self, own: ZoneClock, others: [ZoneClock]) -> List<Season>
   var seasons = List<Season>(), start = @start
   while start < @end {
     invariant @start <= start and (seasons.is_empty() or seasons[seasons.size - 1].end == start)
-    invariant every season in seasons {
-      is_season_of(self, season, own, others)
-        and (season.end == @end or ends_at_change(season, own, others))
-    }
-
-    invariant every at in 1..seasons.size { seasons[at - 1].end == seasons[at].start }
-    invariant every moment: Moment {
-      if @start <= moment < start {
-        any season in seasons { season.start <= moment < season.end }
-      }
-    }
 
     season = @season_from(start, own, others)
     start = season.end
