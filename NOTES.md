@@ -1,7 +1,8 @@
 # Notes
 
 ## Open questions about the spec
-None.
+1. Should a very large lasting copy carry a warning? It has a table for each season, so 200 systems in many zones came to about 175 KB over two years, and many terminals drop a copy of more than about 75 KB. For now it's sent whole, as a plain one is.
+2. Is it right to refuse the lasting view when the machine's rules for its own zone and the built-in ones agree today, but differ later in the period? The ticket doesn't say. For now it's refused, as a start on that later day would be, and `--zone` gets past it.
 
 ## Rules that must always hold
 1. I'm never shown a minute as shared unless every system in my set allows it.

@@ -19,7 +19,7 @@ Then Tab and Enter copy the longest window:
     Sun 17:00-Sun 21:00  auth-gateway  America/New_York, UTC-05:00
     Mon 07:00-Mon 11:00  order-queue   Asia/Tokyo, UTC+09:00
 
-Without `--zone`, your zone is the machine's. The clocks are as they're set now, or with `--on`, as they are at the start of that day in your zone. **Daylight saving moves the windows,** so the screen and the copy say until when they hold. To see what comes after that, give `--on` a later day.
+Without `--zone`, your zone is the machine's. The clocks are as they're set now, or with `--on`, as they are at the start of that day in your zone. **Daylight saving moves the windows,** so the screen and the copy say until when they hold. To see what comes after that, give `--on` a later day, or use [the lasting view](#the-lasting-view).
 
 **A `!` marks a window that a clock change overtakes,** which means that its next turn ends after the change on the "Valid" line. The next turn begins at the window's first start at or after the moment that the clocks are read, so one that's under way counts from its following start. Ending exactly at the change is fine, and `all week` is never overtaken. You can still copy a marked window, and the copy then has this under its "Valid" line:
 
@@ -32,12 +32,43 @@ This is a warning by one simple rule, so it may mark a window that the change ha
 | letters, or a paste | Search, wherever the focus is. |
 | Esc | Clears the search. |
 | Tab, Shift-Tab | Move between the search, the windows and the set. |
-| Up, Down | Choose a match, a window or a system. |
+| Up, Down | Choose a match, a window or a system, or scroll a lasting copy. |
 | Enter | In the search, adds the match. In the windows, copies the window. |
 | Delete, Backspace | In the set, removes the system. |
+| Ctrl-T | Switches between the plain view and the lasting view, wherever the focus is. |
 | Ctrl-Q | Quits, and prints the last window that you copied. |
 
 Copying needs a terminal that lets programs set the clipboard (OSC 52). Some terminals drop a very large copy without a word, and keep the old clipboard. The text is shown on the screen as well, and the last copy is printed on quitting.
+
+## The lasting view
+To book one standing slot, press Ctrl-T. The *plain* view above gives way to the windows that last through every clock change in a *period*. That runs from the moment that the clocks are read to the end of a last day in your zone, which is 365 days after the first. `--until` gives another last day, 14 to 731 days after the first, and starts in the lasting view.
+
+    tmp/main sample/systems.csv --zone UTC --on 2027-01-07 --until 2027-12-31
+
+With the same two systems, the longest window is an hour shorter than before, and its copy is:
+
+    Weekly window of 3h: Sun 22:00-Mon 01:00 (UTC)
+    Valid 2027-01-07 00:00 to the end of 2027-12-31, through every clock change
+
+    From 2027-01-07 00:00 to 2027-03-14 07:00 (UTC)
+    Sun 17:00-Sun 20:00  auth-gateway  America/New_York, UTC-05:00
+    Mon 07:00-Mon 10:00  order-queue   Asia/Tokyo, UTC+09:00
+
+    From 2027-03-14 07:00 to 2027-11-07 06:00 (UTC)
+    Sun 18:00-Sun 21:00  auth-gateway  America/New_York, UTC-04:00
+    Mon 07:00-Mon 10:00  order-queue   Asia/Tokyo, UTC+09:00
+
+    From 2027-11-07 06:00 to 2028-01-01 00:00 (UTC)
+    Sun 17:00-Sun 20:00  auth-gateway  America/New_York, UTC-05:00
+    Mon 07:00-Mon 10:00  order-queue   Asia/Tokyo, UTC+09:00
+
+The week is on your wall clock. A system allows a minute *throughout* if, whenever your clock shows that minute in the period, its own clock shows a minute within its hours. Each system's strip shows those minutes, and the windows are the ones that the whole set shares. No window has a `!`.
+
+Only real moments count, so clocks that are out of step for a Sunday morning cost nothing on Tuesday. A minute that your clock repeats has to be allowed both times, and one that it skips isn't tested that week. So **a window that covers an hour that your clock skips or repeats is shorter or longer that night.**
+
+Each clock change, in your zone or in that of a system in the set, cuts the period into *seasons*, and the copy has a table for each. A season in which your clock never shows the window is left out. One in which it shows only some of the window has this in place of its table:
+
+    Only part of the window falls here. Check its times.
 
 ## The catalog
 It's a CSV file with the columns `name`, `zone` and `hours`. A zone is an IANA name, such as `Europe/Berlin` or `UTC`. Hours are `all week`, `never`, or any of these with `;` between them:
@@ -52,11 +83,19 @@ It's a CSV file with the columns `name`, `zone` and `hours`. A zone is an IANA n
 A stretch that ends earlier on the day that it starts, such as `Sat 22:00-Sat 02:00`, is refused. For one night, write `Sat 22:00-Sun 02:00`. For most of a week, write two parts, as in `Sat 22:00-Mon 00:00; Mon 00:00-Sat 02:00`.
 
 ## What's proved
-**The windows,** given each system's hours and each zone's offset from UTC:
+**The plain windows,** given each system's hours and each zone's offset from UTC:
 - A minute is in a window exactly when the set isn't empty and every system in it allows that minute.
 - No window touches or overlaps another, even across Sunday midnight. So each is as long as it can be, and none is split there.
 - Converting a system's hours to your zone keeps their total.
-- Every system in the set is in the catalog, and in the set once. Removing one takes no shared minute from the rest.
+
+**The lasting windows,** given each system's hours and each zone's rules:
+- A minute is in a window exactly when the set isn't empty and, at every moment of the period at which your clock shows that minute, every system in the set allows what its own clock shows.
+- No window touches or overlaps another, even across Sunday midnight, and none counts as overtaken.
+- The period runs from the moment that the clocks are read to the end of its last day in your zone. That's the `--until` day, which is 14 to 731 days after the first, or else 365 days after it.
+
+That `--until` starts in the lasting view, and the messages that refuse a period, are only tested.
+
+**The set,** in either view: every system in it is in the catalog, and in the set once. Removing one takes no shared minute from the rest.
 
 **The catalog,** given the days and times that a stretch names: one with the same day at both ends never runs past that day. Reading those days and times from the text, the rest of the hours, and the names and zones, is only tested.
 
@@ -64,27 +103,29 @@ A stretch that ends earlier on the day that it starts, such as `Sat 22:00-Sat 02
 - Your clock and every system's are read at one moment: now, or the start of the `--on` day in your zone.
 - Each has its zone's exact offset, from that moment until its next change. With `--zone`, yours is the zone that you gave.
 - The change that's found for the set is the first one in your zone or in that of a system in the set.
-- A window counts as overtaken exactly when it isn't `all week` and its next turn ends after that change.
-- If a window isn't overtaken, every system in the set allows every moment of its next turn, by its zone's rules on that date.
+- A plain window counts as overtaken exactly when it isn't `all week` and its next turn ends after that change.
+- If a plain window isn't overtaken, every system in the set allows every moment of its next turn, by its zone's rules on that date.
 
 Finding the machine's zone, comparing its rules with the built-in ones, and the wording and color of the line that says how long the windows hold, are only tested.
 
 **The screen:**
 - A row in the list of windows gets the "longest" mark exactly if its window is the first of the longest, and a `!` exactly if its window is overtaken.
-- The Shared, Longest and Selected strips are drawn from just the minutes that their titles say. A system's strip is drawn from its own hours, in your zone.
+- The Shared, Longest and Selected strips are drawn from just the minutes that their titles say. A system's strip is drawn from its own hours in your zone, or in the lasting view, from what it allows throughout.
 - A cell is solid exactly if all of its minutes are in the strip, and shaded exactly if only some are.
 - Adding or removing changes the set by the selected system alone, and a change to the set selects the longest window.
+- Switching views keeps the set and the search, and selects the longest window.
 
-These are about what the terminal library is asked to draw. That every row and strip does appear, where it lands under the day names, which row is highlighted, the line that says what `!` means, the search, and what each key does are only tested. That a selected row exists is checked at run time.
+These are about what the terminal library is asked to draw. That every row and strip does appear, where it lands under the day names, which row is highlighted, the line that says what `!` means, the pointer to Ctrl-T, the search, scrolling, and what each key does are only tested. That a selected row exists is checked at run time.
 
 **The copy:**
 - Each copy sends the clipboard one text, made afresh from the selected window and the set as they are then. Nothing else on the screen writes to the clipboard.
-- Under its "Valid" line is the warning if the window is overtaken, and a blank line if it isn't.
-- Its table has a row for each system, with that window in the system's local time beside its name.
-- A window in a system's local time is the same stretch of time, and lies within that system's hours.
+- Under a plain copy's "Valid" line is the warning if the window is overtaken, and a blank line if it isn't.
+- Each table has a row for each system, with that window in the system's local time beside its name.
+- A window in a system's local time is the same stretch of time, and lies within that system's hours. In a lasting copy, that's by the clocks as they really are all through the table's season.
+- The seasons leave out no moment of the period, and each but the last ends at a clock change. A table is made only for a season in which your clock shows all of the window.
 
-Writing a time as text, the heading, the zone labels, laying out the table and printing it when you quit are only tested. Nothing can check that your terminal took the text.
+Writing a time as text, the headings, the zone labels, that each season appears with its table or its warning or is left out, laying out the table and printing it when you quit are only tested. Nothing can check that your terminal took the text.
 
-The tests compare the windows with one slow model, and the screen and the clipboard with another, through generated sessions in zones far from UTC. A third steps through real dates around clock changes, to check the marks and the warning. They also run the built program on 100,000 systems.
+The tests compare the windows with one slow model, and the screen and the clipboard with another, through generated sessions in zones far from UTC. A third steps through real dates around clock changes, to check the marks and the warning. A fourth steps through every minute of a period, to check the lasting windows, strips and copies. They also run the built program on 100,000 systems, and with 200 in a lasting set.
 
-Zone rules are built into the program, apart from the machine's own, so rebuild it with a newer toolchain when a country changes its rules. If the catalog has a system in the machine's zone, and the two sets of rules put that zone at different times, the program says so and doesn't start without `--zone`.
+Zone rules are built into the program, apart from the machine's own, so rebuild it with a newer toolchain when a country changes its rules. If the catalog has a system in the machine's zone, and the two sets of rules put that zone at different times, the program says so and doesn't start without `--zone`. If they only differ later in the period, it's just the lasting view that's refused.
