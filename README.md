@@ -93,7 +93,7 @@ A stretch that ends earlier on the day that it starts, such as `Sat 22:00-Sat 02
 - No window touches or overlaps another, even across Sunday midnight, and none counts as overtaken.
 - The period runs from the moment that the clocks are read to the end of its last day in your zone. That's the `--until` day, which is 14 to 731 days after the first, or else 365 days after it.
 
-That `--until` starts in the lasting view, and the messages that refuse a period, are only tested.
+Handing that period to the screen, starting in the lasting view with `--until`, and the messages that refuse a period are only tested.
 
 **The set,** in either view: every system in it is in the catalog, and in the set once. Removing one takes no shared minute from the rest.
 
