@@ -1,8 +1,8 @@
 # Notes
 
 ## Open questions about the spec
-1. Should a very large lasting copy carry a warning? It has a table for each season, so 200 systems in many zones came to about 175 KB over two years, and many terminals drop a copy of more than about 75 KB. For now it's sent whole, as a plain one is.
-2. Is it right to refuse the lasting view when the machine's rules for its own zone and the built-in ones agree today, but differ later in the period? The ticket doesn't say. For now it's refused, as a start on that later day would be, and `--zone` gets past it.
+1. Should a copy have dates even if a clock change puts the next turn outside a system's hours? On 2027-03-13, the sample's Sun 22:00-Mon 02:00 (UTC) next falls at 18:00 to 22:00 in New York, and auth-gateway's hours end at 21:00. The true row would break rule 6, and 17:00 to 21:00 would break rule 14. For now that copy has no dates, and says why. An overtaken window that every system still allows keeps its dates.
+2. What should the "Next turn" line say if my own clock is changed before the turn ends? In Berlin on 2027-03-27, Sun 11:00-Sun 13:00 (UTC+01:00) next falls at 12:00 to 14:00 on my clock. That isn't the window that I chose, or the offset in the heading, and 11:00 on my clock isn't the same time as the rows. For now that copy has no dates either, and says why.
 
 ## Rules that must always hold
 1. I'm never shown a minute as shared unless every system in my set allows it.
@@ -18,6 +18,8 @@
 11. A minute is in a lasting window exactly when, every time that my clock shows it in the period, every system in my set allows it by its own clock on that date.
 12. Lasting windows are as long as they can be, never touch or overlap, and aren't split at Sunday midnight.
 13. Every local time in a lasting copy is the window that I chose, by that season's clocks, and lies within that system's hours.
+14. Each dated row is the same stretch of time as the "Next turn" line, by that system's own clock on that date, and that's the next turn of the window that I chose.
+15. The dates only add lines to the end of a plain copy. Every other line is as it would be without them.
 
 ## Other rules
 - The systems come from a CSV file that's named on the command line.
@@ -26,7 +28,9 @@
 - The lasting view's week is titled with my zone's name, without an offset.
 - Ctrl-T also works while a copy is shown, and closes it. Up and Down scroll only a lasting copy. Page Up and Page Down scroll either kind.
 - A change of a zone's abbreviation alone isn't a clock change, and doesn't cut a season.
-- Sets don't reach 1,000 systems, so a copy is sent whole, with no warning about its size.
+- Sets don't reach 1,000 systems, so a copy of either kind is sent whole, with no warning about its size.
+- A turn that ends just as a clock changes has its end as that clock was set before the change. A dated row has no offset, even in an hour that its clock repeats.
+- A copy also has no dates, and says why, if one would be outside the years 0000 to 9999, or if a system's zone isn't a whole number of minutes from UTC during the turn. If several systems stand in the way of the dates, it names the first in the set.
 - An empty set has no windows, and not the whole week.
 - Windows are listed by when they start, from Monday 00:00. If several tie for the longest, the first is marked.
 - Each change to the set selects the longest window.
