@@ -129,6 +129,6 @@ pub fn ZoneClock.label(self) -> Text {
 }
 
 // The date and time that this clock shows at `moment`, if it hasn't been changed by then.
-pub fn ZoneClock.format(self, moment: Moment) -> Text {
-  zone.format("%F %H:%M", moment + 1m * @offset)
-}
+pub fn ZoneClock.format(self, moment: Moment) -> Text { format_utc(moment + 1m * @offset) }
+
+pub fn format_utc(moment: Moment) -> Text { zone.format("%F %H:%M", moment) }

@@ -1,10 +1,11 @@
 // These tests run the real main on a fake terminal. Time is simulated, so waiting takes no time.
+import clock { FakeClock }
 import codec
 import sockets { FakeSignals }
 import system { FakeDisk, FakeEnv, FakeLog, FakeStdin, FakeStdout }
 import unix { FakeTerminal }
-import ./operator { ctrl_t }
-import ./samples { catalog_text }
+import ./operator { ctrl_t, up }
+import ./samples { catalog_text, gateway_and_queue }
 
 fn disk_with_catalog() -> FakeDisk {
   var disk = FakeDisk.new()
@@ -44,6 +45,9 @@ test "a copied window goes to the clipboard, and is printed at the end" {
     Valid 2027-01-07 00:00 to 2027-03-14 07:00 (clocks change: America/New_York)
 
     Sun 17:00-Sun 21:00  auth-gateway  America/New_York, UTC-05:00
+
+    Next turn: 2027-01-10 22:00 to 2027-01-11 02:00 (local time, UTC+00:00)
+    2027-01-10 17:00 to 2027-01-10 21:00  auth-gateway
 
     """
   expect Stdout.out.contains("\x1b]52;c;{codec.base64(text)}") and Stdout.out.ends_with(text)
@@ -148,6 +152,9 @@ test "--on takes the clocks at the start of that day in the operator's zone" {
     Valid 2027-03-14 00:00 to 2027-11-06 20:00 (clocks change: America/New_York)
 
     Sun 17:00-Sun 21:00  auth-gateway  America/New_York, UTC-04:00
+
+    Next turn: 2027-03-14 11:00 to 2027-03-14 15:00 (Pacific/Honolulu, UTC-10:00)
+    2027-03-14 17:00 to 2027-03-14 21:00  auth-gateway
 
     """)
 }
@@ -270,6 +277,113 @@ fn printed_at_end() -> Text {
 test "only the last copy is printed at the end" {
   expect run_with_keys(two_copies) == 0
   expect printed_at_end().contains("Wed 15:00-Wed 17:00") and not printed_at_end().contains("Sun")
+}
+
+const more_systems = """
+  data-warehouse,UTC,Sat-Sun 00:00-24:00; Mon 00:00-03:00
+  edge-cache,America/Sao_Paulo,all week
+  far,Pacific/Kiritimati,Sat 00:30-01:30
+  ledger,Asia/Kathmandu,Tue 20:00-24:00
+  """
+
+// Returns what's printed after these keys, with the systems above and `gateway_and_queue`.
+fn printed_after(options: Str, keys: Str) -> Text {
+  Fs.files["systems.csv"] = copy "{gateway_and_queue}\n{more_systems}".bytes
+  Env.arguments = "systems.csv {options}".words().map(word => Text(word))
+  expect run_with_keys(keys) == 0
+  printed_at_end()
+}
+
+const copy_longest = "auth\roq\r\t\r"
+
+const sunday_dates = """
+  Next turn: 2027-01-10 22:00 to 2027-01-11 02:00 (UTC)
+  2027-01-10 17:00 to 2027-01-10 21:00  auth-gateway
+  2027-01-11 07:00 to 2027-01-11 11:00  order-queue
+
+  """
+
+test "a plain copy ends with the dates of the next turn" {
+  expect printed_after("--zone UTC --on 2027-01-07", copy_longest).ends_with("""
+    Weekly window of 4h: Sun 22:00-Mon 02:00 (UTC)
+    Valid 2027-01-07 00:00 to 2027-03-14 07:00 (clocks change: America/New_York)
+
+    Sun 17:00-Sun 21:00  auth-gateway  America/New_York, UTC-05:00
+    Mon 07:00-Mon 11:00  order-queue   Asia/Tokyo, UTC+09:00
+
+    {sunday_dates}
+    """)
+}
+
+test "the dates are those of the selected window, with my zone as the heading labels it" {
+  keys = "auth\roq\r\t{up}{up}\r"
+  expect printed_after("--zone Europe/Berlin --on 2027-07-01", keys).ends_with("""
+    Next turn: 2027-07-06 21:00 to 2027-07-06 23:00 (Europe/Berlin, UTC+02:00)
+    2027-07-06 15:00 to 2027-07-06 17:00  auth-gateway
+    2027-07-07 04:00 to 2027-07-07 06:00  order-queue
+
+    """)
+}
+
+test "a window that's under way has the dates of its following turn" {
+  (day, dates) = each(
+    ("2027-01-09", "2027-01-09 00:00 to 2027-01-11 03:00"),
+    ("2027-01-10", "2027-01-16 00:00 to 2027-01-18 03:00"),
+  )
+  expect printed_after("--zone UTC --on {day}", "data\r\t\r")
+    .ends_with("\n\nNext turn: {dates} (UTC)\n{dates}  data-warehouse\n")
+}
+
+test "a system's date can be two days after mine, and in another year" {
+  expect printed_after("--zone Pacific/Pago_Pago --on 2027-12-27", "far\r\t\r").ends_with("""
+    Next turn: 2027-12-30 23:30 to 2027-12-31 00:30 (Pacific/Pago_Pago, UTC-11:00)
+    2028-01-01 00:30 to 2028-01-01 01:30  far
+
+    """)
+}
+
+test "midnight is 00:00 of the day that begins then, even after a leap day" {
+  expect printed_after("--zone UTC --on 2028-02-24", "ledger\r\t\r").ends_with("""
+    Next turn: 2028-02-29 14:15 to 2028-02-29 18:15 (UTC)
+    2028-02-29 20:00 to 2028-03-01 00:00  ledger
+
+    """)
+}
+
+test "all week has no dates" {
+  expect printed_after("--zone UTC --on 2027-01-07", "edge\r\t\r").ends_with("""
+    Weekly window of 168h: all week (UTC)
+    Valid from 2027-01-07 00:00 (no clock change is due)
+
+    all week  edge-cache  America/Sao_Paulo, UTC-03:00
+
+    """)
+}
+
+test "a turn after the year 9999 isn't given a wrong date" {
+  expect printed_after("--zone UTC --on 9999-12-31", "data\r\t\r")
+    .ends_with("\n\nNo dates: the next turn isn't within the years 0000 to 9999.\n")
+}
+
+fn clock_at(time: Str) -> FakeClock { FakeClock { ms: samples.moment(time).ms() } }
+
+test "without --on, the next turn counts from now" with Clock = clock_at("2027-01-07T12:34:56Z") {
+  expect printed_after("--zone UTC", copy_longest).ends_with("\n\n{sunday_dates}")
+}
+
+test "a turn that began 30 seconds ago isn't next" with Clock = clock_at("2027-01-10T22:00:30Z") {
+  expect printed_after("--zone UTC", copy_longest)
+    .contains("\nNext turn: 2027-01-17 22:00 to 2027-01-18 02:00 (UTC)\n")
+}
+
+test "a copy has dates only in the plain view" with Clock = clock_at("2027-01-07T12:34:56Z") {
+  options = "--zone UTC --until 2027-12-31"
+  if each(true, false) {
+    text = printed_after(options, copy_longest)
+    expect text.contains("through every clock change") and not text.contains("Next turn")
+  } else {
+    expect printed_after(options, "{copy_longest}{ctrl_t}\r").ends_with("\n\n{sunday_dates}")
+  }
 }
 
 test "Ctrl-C prints nothing, even after a copy" {

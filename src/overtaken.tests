@@ -40,7 +40,37 @@ test "an overtaken window is marked, and its copy has a warning" {
     Sun 17:00-Sun 21:00  auth-gateway  America/New_York, UTC-05:00
     Mon 07:00-Mon 11:00  order-queue   Asia/Tokyo, UTC+09:00
 
+    No dates: the clock change puts the next turn outside auth-gateway's hours.
+
     """
+}
+
+test "an overtaken window keeps its dates if every system still allows it, or else says why" {
+  (now, zone_name, system, ending) = each(
+    (
+      "2027-03-13",
+      "UTC",
+      "America/New_York,all week",
+      "Next turn: 2027-03-14 10:00 to 2027-03-14 12:00 (UTC)\n2027-03-14 10:00 to 2027-03-14 12:00  a\n2027-03-14 06:00 to 2027-03-14 08:00  b",
+    ),
+    (
+      "2027-03-27",
+      "Europe/Berlin",
+      "UTC,all week",
+      "No dates: my own clock is changed before the next turn ends.",
+    ),
+    (
+      "1916-06-30",
+      "UTC",
+      "America/Santiago,all week",
+      "No dates: by then, b's zone isn't a whole number of minutes from UTC.",
+    ),
+  )
+  catalog = "name,zone,hours\na,UTC,Sun 10:00-12:00\nb,{system}"
+  var operator =
+    Operator.new(now: moment("{now}T00:00:00Z"), zone_name: zone_name, catalog: catalog)
+  _ = operator.press("\r\r\t\r")
+  expect operator.app.copied.contains(warning) and operator.app.copied.ends_with("\n\n{ending}\n")
 }
 
 test "the marks and the warning go with the system whose clock changes" {

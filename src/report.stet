@@ -1,9 +1,11 @@
 // Puts what the finder has found into words.
 import unicode
+import ./clocks { format_utc }
 import ./finder { Finder, has_whole_window }
 import ./hours
 import ./period { Period, Season }
-import ./week { Span }
+import ./turn { Dates }
+import ./week { Span, minutes_per_week }
 
 const overtaken_warning =
   "Warning: the clocks change before this window next ends. Check its times."
@@ -37,8 +39,10 @@ pub fn local_times(finder: Finder, window: Size) -> Text {
 
   if finder.period is some(period) {
     lasting_times(finder, period, window)
+  } else if finder.windows[window].length == minutes_per_week {
+    plain_times(finder, window)  // It has no start, and so no next turn.
   } else {
-    plain_times(finder, window)
+    "{plain_times(finder, window)}\n{next_turn(finder, window)}"
   }
 }
 
@@ -56,6 +60,27 @@ fn plain_times(finder: Finder, window: Size) -> Text {
 
     {unicode.format_table(rows, [])}
     """
+}
+
+fn next_turn(finder: Finder, window: Size) -> Text {
+  dates = turn.next(finder, window) catch problem { return "No dates: {reason(problem)}.\n" }
+  var text = "Next turn: {format_dates(dates.own)} ({own_zone(finder)})\n"
+  for position, local in dates.members {
+    text.add("{format_dates(local)}  {finder.member(position).name}\n")
+  }
+
+  text
+}
+
+fn format_dates(dates: Dates) -> Text { "{format_utc(dates.start)} to {format_utc(dates.end)}" }
+
+fn reason(problem: turn.Problem) -> Text {
+  match problem {
+    :own_clock_changes => "my own clock is changed before the next turn ends"
+    :outside_hours(name) => "the clock change puts the next turn outside {name}'s hours"
+    :fractional_offset(name) => "by then, {name}'s zone isn't a whole number of minutes from UTC"
+    :outside_calendar => "the next turn isn't within the years 0000 to 9999"
+  }
 }
 
 fn lasting_times(finder: Finder, period: Period, window: Size) -> Text {

@@ -60,6 +60,19 @@ fn Sample.allows(self, quarter: Int, seen_from: Place) -> Bool {
   @local_hours().any(stretch => stretch.covers(local))
 }
 
+// The clocks are read on Thursday 2027-01-07 at 12:00 UTC. This counts from Monday the 4th.
+const now_in_utc = 3 * 96 + 48
+
+// Every turn is over before January is.
+fn date_text(count: Int) -> Text {
+  "2027-01-{(4 + count / 96).zero_pad(2)} {quarter_text(count).last_bytes(5)}"
+}
+
+fn Stretch.dates_in(self, place: Place) -> Text {
+  first = @start + place.offset_quarters
+  "{date_text(first)} to {date_text(first + @length)}"
+}
+
 type Name = ash | elm | fir
 
 type Model {
@@ -120,7 +133,14 @@ fn Model.copy_selected(edit self) {
     "{Stretch { ..window, start }.text()} {name.name} {place.label()}"
   })
 
-  @copies.push([heading] + rows)
+  var turn = Stretch { ..window, start: now_in_utc }
+  while (turn.start + @place.offset_quarters) % quarters_per_week != window.start {
+    turn.start += 1
+  }
+
+  next_turn = "Next turn: {turn.dates_in(@place)} ({@place.label()})"
+  dated_rows = @set.map(name => "{turn.dates_in(@sample(name).place)} {name.name}")
+  @copies.push([heading] + rows + [next_turn] + dated_rows)
 }
 
 type Step = add(Name) | remove(Name) | select_earlier | select_later | copy_out

@@ -1,4 +1,6 @@
-import ./operator { Operator, delete, down, escape, paste, shift_tab, strip_of, up, window_rows }
+import ./operator {
+  Operator, delete, down, escape, paste, shift_tab, single_spaced, strip_of, up, window_rows,
+}
 import ./samples
 
 fn screen_after(keys: Str) -> tui.Frame {
@@ -286,9 +288,24 @@ test "Enter copies the selected window, in each system's local time" {
     Thu 05:00-Thu 07:00  order-queue   Asia/Tokyo, UTC+09:00
     Wed 21:00-Wed 23:00  billing-db    Europe/Berlin, UTC+01:00
 
+    Next turn: 2027-01-13 20:00 to 2027-01-13 22:00 (UTC)
+    2027-01-13 15:00 to 2027-01-13 17:00  auth-gateway
+    2027-01-14 05:00 to 2027-01-14 07:00  order-queue
+    2027-01-13 21:00 to 2027-01-13 23:00  billing-db
+
     """
   expect operator.app.copied.lines().all(line => frame.text().contains(line))
   expect not operator.press(escape).text().contains("Local times")
+}
+
+test "Page Down reaches the dates of a copy that's too tall for the screen" {
+  rows = List.filled_by(12, number => "\nsystem-{number},UTC,Sat 01:00-02:00")
+  var operator = Operator.new((each(44, 80), 24), catalog: "name,zone,hours{rows.join("")}")
+  top = operator.press("{"\r".repeat(12)}\t\r")
+  expect top.text().contains("Weekly window of 1h")
+  bottom = operator.press("\x1b[6~".repeat(4))
+  expect single_spaced(bottom.text().replace("│", "").replace("┃", ""))
+    .contains("2027-01-09 01:00 to 2027-01-09 02:00 system-11")
 }
 
 test "each copy is of the window and the set as they are then" {
@@ -303,12 +320,18 @@ test "each copy is of the window and the set as they are then" {
 
       Mon 06:00-Mon 12:00  order-queue  Asia/Tokyo, UTC+09:00
 
+      Next turn: 2027-01-10 21:00 to 2027-01-11 03:00 (UTC)
+      2027-01-11 06:00 to 2027-01-11 12:00  order-queue
+
       """,
     """
       Weekly window of 3h: Wed 19:00-Wed 22:00 (UTC)
       Valid from 2027-01-07 12:00 (no clock change is due)
 
       Thu 04:00-Thu 07:00  order-queue  Asia/Tokyo, UTC+09:00
+
+      Next turn: 2027-01-13 19:00 to 2027-01-13 22:00 (UTC)
+      2027-01-14 04:00 to 2027-01-14 07:00  order-queue
 
       """,
     """
@@ -317,6 +340,10 @@ test "each copy is of the window and the set as they are then" {
 
       Thu 05:00-Thu 07:00  order-queue   Asia/Tokyo, UTC+09:00
       Wed 15:00-Wed 17:00  auth-gateway  America/New_York, UTC-05:00
+
+      Next turn: 2027-01-13 20:00 to 2027-01-13 22:00 (UTC)
+      2027-01-14 05:00 to 2027-01-14 07:00  order-queue
+      2027-01-13 15:00 to 2027-01-13 17:00  auth-gateway
 
       """,
   ]
