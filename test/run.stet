@@ -63,7 +63,12 @@ fn run_large_catalog() {
   terminal.add("\t\r".bytes)
   wait_for(terminal, edit screen, "Mon 07:00-Mon 11:00  system-99980")
   terminal.add("\x11".bytes)  // Ctrl-Q
-  wait_for(terminal, edit screen, "Sun 15:00-Sun 19:00  mail")
+
+  // What's printed is taller than the screen, with 21 rows in the table and 21 dated ones.
+  var printout = tui.Pane.new(80, 60, 0)
+  wait_for(terminal, edit printout, "Sun 15:00-Sun 19:00  mail")
+  wait_for(terminal, edit printout, "\n\nNext turn: ")
+  wait_for(terminal, edit printout, " 15:00 to ")
   finish(child, terminal)
 }
 
