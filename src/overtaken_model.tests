@@ -1,5 +1,6 @@
-// Compares the marks and the warnings with a slow model, which steps through real dates and asks
-// each zone's own rules what its clock shows. Only the windows themselves come from the program.
+// Compares the marks, the warnings and the next turn's dates with a slow model, which steps through
+// real dates and asks each zone's own rules what its clock shows. Only the windows themselves come
+// from the program.
 import tzdata
 import zone { Zone }
 import ./hours
@@ -69,6 +70,34 @@ fn Sample.allows_all(self, start: Moment, end: Moment) -> Bool {
   })
 }
 
+// The end is a quarter of an hour after what the clock shows as the last quarter begins.
+fn dates_text(rules: Zone, start: Moment, end: Moment) -> Text {
+  last = rules.to_local(end - quarter).plus(quarter) else panic("that's before the year 10000")
+  [rules.to_local(start), last]
+    .map(wall => "{wall.date} {wall.time.hour.zero_pad(2)}:{wall.time.minute.zero_pad(2)}")
+    .join(" to ")
+}
+
+// Returns what a copy has after its table. `label` is how its heading ends.
+fn ending(window: Span, set: [Sample], names: [Text], home: Zone, label: Str, now: Moment) -> Text {
+  (start, end) = next_turn(window, home, now)
+  if window.length == 10_080 { return "" }
+  if [start, end - quarter].any(at => home.offset_at(at).seconds != home.offset_at(now).seconds) {
+    return "\nNo dates: my own clock is changed before the next turn ends.\n"
+  }
+
+  if set.find_where(sample => not sample.allows_all(start, end)) is some(at) {
+    return "\nNo dates: the clock change puts the next turn outside {names[at]}'s hours.\n"
+  }
+
+  var text = "\nNext turn: {dates_text(home, start, end)} ({label}\n"
+  for at, sample in set {
+    text.add("{dates_text(sample.place.rules(), start, end)}  {names[at]}\n")
+  }
+
+  text
+}
+
 // The focus is on the windows.
 fn expect_marks(edit operator: Operator, set: [Sample], home: Place, now: Moment) {
   zones = [home.rules()] + set.map(sample => sample.place.rules())
@@ -87,6 +116,12 @@ fn expect_marks(edit operator: Operator, set: [Sample], home: Place, now: Moment
     _ = operator.press("\r\r{down}")
     expect operator.app.copied.contains(hours.format_span(window))
     expect operator.app.copied.lines()[2].starts_with("Warning: ") == is_marked
+
+    lines = operator.app.copied.lines()
+    label = lines[0].cut('(').1 else panic("the heading has no zone")
+    after_table = lines[(if is_marked { 4 } else { 3 }) + set.size..].map(line => "{line}\n")
+    expect after_table.join("") == ending(window, set, operator.set(), home.rules(), label, now)
+    if not is_marked { expect not operator.app.copied.contains("No dates") }
   }
 
   expect frame.text().contains("--on") == has_mark
