@@ -6,7 +6,7 @@ import ./schedule { Schedule }
 import ./week { Minute, minutes_per_week, whole_week }
 
 // The minute of the week that this clock really shows at `moment`, by its zone's rules.
-spec fn minute_at(clock: ZoneClock, moment: Moment) -> Int {
+pub spec fn minute_at(clock: ZoneClock, moment: Moment) -> Int {
   minute_shown(moment.micros(), clock.rules.offset_at(moment).seconds)
 }
 

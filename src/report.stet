@@ -34,6 +34,15 @@ pub fn local_times(finder: Finder, window: Size) -> Text {
     result.contains("\n{validity(finder)}\n\n")
   }
 
+  // The dates only add to a plain copy, and are those of this window. `all week` has none.
+  claim if finder.period is none {
+    if finder.windows[window].length == minutes_per_week {
+      result == plain_times(finder, window)
+    } else {
+      result == "{plain_times(finder, window)}\n{next_turn(finder, window)}"
+    }
+  }
+
   // Every season's table is of this window.
   claim before season_table(_, _, shown) { shown == window }
 
@@ -63,6 +72,14 @@ fn plain_times(finder: Finder, window: Size) -> Text {
 }
 
 fn next_turn(finder: Finder, window: Size) -> Text {
+  // The operator's dates come first, and each system's are beside its name.
+  claim if turn.next(finder, window) returns found {
+    result.starts_with("Next turn: {format_dates(found.own)} ({own_zone(finder)})\n")
+      and every position, local in found.members {
+        result.contains("\n{format_dates(local)}  {finder.member(position).name}\n")
+      }
+  }
+
   dates = turn.next(finder, window) catch problem { return "No dates: {reason(problem)}.\n" }
   var text = "Next turn: {format_dates(dates.own)} ({own_zone(finder)})\n"
   for position, local in dates.members {

@@ -1,10 +1,11 @@
 // The dates of a plain window's next turn, on the operator's clock and on each system's.
 import ./catalog { System }
-import ./clocks { ZoneClock }
+import ./clocks { ZoneClock, micros_per_minute, next_strikes }
 import ./finder { Finder }
+import ./lasting { minute_at }
 import ./period { Season }
 import ./schedule { Schedule }
-import ./week { minutes_per_week }
+import ./week { Span, minutes_per_week }
 
 // From `start` up to, but not including, `end`.
 data Turn { start: Moment, end: Moment }
@@ -26,13 +27,85 @@ pub type Problem =
 const calendar_start = Moment.from_seconds(-62_167_219_200)
 const calendar_end = Moment.from_seconds(253_402_300_800)
 
+// By its zone's rules, the clock shows these dates as the turn starts and as it comes to its end.
+spec fn is_shown_as(turn: Turn, clock: ZoneClock, dates: Dates) -> Bool {
+  dates.start.micros()
+      == turn.start.micros() + clock.rules.offset_at(turn.start).seconds * 1_000_000
+    and dates.end.micros()
+      == turn.end.micros() + clock.rules.offset_at(turn.end - 1us).seconds * 1_000_000
+}
+
+// From `start` up to `end`, the system's clock shows only minutes that are within its hours.
+spec fn is_in_hours(system: System, start: Moment, end: Moment) -> Bool {
+  every moment: Moment {
+    if start <= moment < end {
+      any span in system.hours { span.covers(minute_at(system.clock, moment)) }
+    }
+  }
+}
+
+// At some moment of the turn, the zone isn't a whole number of minutes from UTC.
+spec fn is_ever_fractional(turn: Turn, clock: ZoneClock) -> Bool {
+  any moment: Moment {
+    turn.start <= moment < turn.end and clock.rules.offset_at(moment).seconds % 60 != 0
+  }
+}
+
 // The turn may come after a clock change, so each clock is read by its zone's rules on that date.
 pub fn next(finder: Finder, window: Size) -> NextTurn {
   require window < finder.windows.size
 
-  span = finder.windows[window]
-  start = finder.clock.read_at + finder.clock.time_until(span.start)
-  turn = Turn { start, end: start + 1m * span.length }
+  spec due = Turn.next(finder.clock, finder.windows[window])
+
+  // It's this window's next turn.
+  claim if succeeds {
+    next_strikes(finder.clock, finder.windows[window].start, due.start.micros())
+      and due.end.micros() == due.start.micros() + finder.windows[window].length * micros_per_minute
+  }
+
+  // The operator's dates are right both by the zone's rules and at the offset in its label.
+  claim if succeeds {
+    is_shown_as(due, finder.clock, result.own)
+      and result.own.start.micros() == due.start.micros() + finder.clock.offset * micros_per_minute
+      and result.own.end.micros() == due.end.micros() + finder.clock.offset * micros_per_minute
+  }
+
+  // Each system's dates are that same stretch of time.
+  claim if succeeds {
+    result.members.size == finder.chosen.size and every position, id in finder.chosen {
+      is_shown_as(due, finder.catalog.systems.at(id).clock, result.members[position])
+    }
+  }
+
+  // No team is given a date on which to take its system down outside the hours that it recorded.
+  claim if succeeds {
+    every id in finder.chosen {
+      is_in_hours(finder.catalog.systems.at(id), due.start, due.end)
+    }
+  }
+
+  // Dates are refused only for a cause.
+  claim if fails Problem.own_clock_changes {
+    finder.clock.rules.offset_at(due.start).seconds != finder.clock.offset * 60
+      or finder.clock.rules.offset_at(due.end - 1us).seconds != finder.clock.offset * 60
+  }
+
+  claim if fails Problem.outside_hours(_) {
+    any id in finder.chosen {
+      not is_in_hours(finder.catalog.systems.at(id), due.start, due.end)
+    }
+  }
+
+  claim if fails Problem.fractional_offset(_) {
+    any id in finder.chosen { is_ever_fractional(due, finder.catalog.systems.at(id).clock) }
+  }
+
+  // No offset reaches eight days.
+  claim if fails Problem.outside_calendar {
+    due.start < calendar_start + 8 * 24h or due.end > calendar_end - 8 * 24h
+  }
+
+  turn = Turn.next(finder.clock, finder.windows[window])
 
   // The window, and the label of the operator's zone, are for that clock as it was read.
   own = turn.dates_on(finder.clock)
@@ -51,8 +124,15 @@ pub fn next(finder: Finder, window: Size) -> NextTurn {
   NextTurn { own, members }
 }
 
+fn Turn.next(clock: ZoneClock, window: Span) -> Turn {
+  start = clock.read_at + clock.time_until(window.start)
+  Turn { start, end: start + 1m * window.length }
+}
+
 // A change that comes just as the turn ends is no part of it, and doesn't move its end.
 fn Turn.dates_on(self, clock: ZoneClock) -> Dates {
+  claim if succeeds { is_shown_as(self, clock, result) }
+
   start = @start + 1s * clock.rules.offset_at(@start).seconds
   end = @end + 1s * clock.rules.offset_at(@end - 1us).seconds
   if min(start, end) < calendar_start or max(start, end) >= calendar_end {
@@ -64,9 +144,15 @@ fn Turn.dates_on(self, clock: ZoneClock) -> Dates {
 
 // Fails unless the system's hours allow all that its clock shows during the turn.
 fn Turn.check_hours(self, system: System) {
+  claim if succeeds { is_in_hours(system, @start, @end) }
+  claim if fails Problem.outside_hours(_) { not is_in_hours(system, @start, @end) }
+  claim if fails Problem.fractional_offset(_) { is_ever_fractional(self, system.clock) }
+
   hours = Schedule.of(system.hours)
   var start = @start
   while start < @end {
+    invariant is_in_hours(system, @start, start)
+
     clock = system.clock.read_again(start) catch _ { fail Problem.fractional_offset(system.name) }
     end = min(clock.next_change else @end, @end)
     shown = Season { start, end, own: clock, others: [] }.shown()
