@@ -19,13 +19,23 @@ Then Tab and Enter copy the longest window:
     Sun 17:00-Sun 21:00  auth-gateway  America/New_York, UTC-05:00
     Mon 07:00-Mon 11:00  order-queue   Asia/Tokyo, UTC+09:00
 
+    Next turn: 2027-01-10 22:00 to 2027-01-11 02:00 (UTC)
+    2027-01-10 17:00 to 2027-01-10 21:00  auth-gateway
+    2027-01-11 07:00 to 2027-01-11 11:00  order-queue
+
+The copy ends with the dates of the window's *next turn*, on your clock and then on each system's. The next turn begins at the window's first start at or after the moment that the clocks are read, so one that's under way counts from its following start. Midnight is 00:00 of the day that begins then. `all week` has no start, and so no dates.
+
 Without `--zone`, your zone is the machine's. The clocks are as they're set now, or with `--on`, as they are at the start of that day in your zone. **Daylight saving moves the windows,** so the screen and the copy say until when they hold. To see what comes after that, give `--on` a later day, or use [the lasting view](#the-lasting-view).
 
-**A `!` marks a window that a clock change overtakes,** which means that its next turn ends after the change on the "Valid" line. The next turn begins at the window's first start at or after the moment that the clocks are read, so one that's under way counts from its following start. Ending exactly at the change is fine, and `all week` is never overtaken. You can still copy a marked window, and the copy then has this under its "Valid" line:
+**A `!` marks a window that a clock change overtakes,** which means that its next turn ends after the change on the "Valid" line. Ending exactly at the change is fine, and `all week` is never overtaken. You can still copy a marked window, and the copy then has this under its "Valid" line:
 
     Warning: the clocks change before this window next ends. Check its times.
 
 This is a warning by one simple rule, so it may mark a window that the change happens not to move.
+
+A dated row is by that system's clock as it really is on that date, so in a marked window's copy it can differ from the table. **If the change puts the turn outside a system's hours, or your own clock is changed before the turn ends, the copy has no dates.** It says why in their place:
+
+    No dates: the clock change puts the next turn outside auth-gateway's hours.
 
 | Key | What it does |
 |-|-|
@@ -123,9 +133,11 @@ These are about what the terminal library is asked to draw. That every row and s
 - Each table has a row for each system, with that window in the system's local time beside its name.
 - A window in a system's local time is the same stretch of time, and lies within that system's hours. In a lasting copy, that's by the clocks as they really are all through the table's season.
 - The seasons leave out no moment of the period, and each but the last ends at a clock change. A table is made only for a season in which your clock shows all of the window.
+- Given each zone's rules, a plain copy's dates are the selected window's next turn. The "Next turn" line has it on your clock, and each system has a row with the same stretch of time on its own clock on that date. Every system's hours allow all of it.
+- The dates come after the rest of the copy and a blank line, and `all week` has none. Any other plain window has them unless your clock is changed, a system doesn't allow the turn or has an offset with seconds during it, or the turn is within eight days of leaving the years 0000 to 9999.
 
-Writing a time as text, the headings, the zone labels, that each season appears with its table or its warning or is left out, laying out the table and printing it when you quit are only tested. Nothing can check that your terminal took the text.
+Writing a time or a date as text, the order of the dated rows, the "No dates" line, the headings, the zone labels, that each season appears with its table or its warning or is left out, laying out the table and printing it when you quit are only tested. Nothing can check that your terminal took the text.
 
-The tests compare the windows with one slow model, and the screen and the clipboard with another, through generated sessions in zones far from UTC. A third steps through real dates around clock changes, to check the marks and the warning. A fourth steps through every minute of a period, to check the lasting windows, strips and copies. They also run the built program on 100,000 systems, and with 200 in a lasting set.
+The tests compare the windows with one slow model, and the screen and the clipboard with another, through generated sessions in zones far from UTC. A third steps through real dates around clock changes, to check the marks, the warning and the dates. A fourth steps through every minute of a period, to check the lasting windows, strips and copies. They also run the built program on 100,000 systems, and with 200 in a lasting set.
 
 Zone rules are built into the program, apart from the machine's own, so rebuild it with a newer toolchain when a country changes its rules. If the catalog has a system in the machine's zone, and the two sets of rules put that zone at different times, the program says so and doesn't start without `--zone`. If they only differ later in the period, it's just the lasting view that's refused.
