@@ -93,12 +93,14 @@ It's a CSV file with the columns `name`, `zone` and `hours`. A zone is an IANA n
 A stretch that ends earlier on the day that it starts, such as `Sat 22:00-Sat 02:00`, is refused. For one night, write `Sat 22:00-Sun 02:00`. For most of a week, write two parts, as in `Sat 22:00-Mon 00:00; Mon 00:00-Sat 02:00`.
 
 ## What's proved
-**The plain windows,** given each system's hours and each zone's offset from UTC:
+The proofs take each zone's rules, and each system's name, zone and hours, as given. Reading the catalog is only tested, apart from one rule: once its days and times are read, a stretch with the same day at both ends never runs past that day.
+
+**The plain windows,** with every clock as it was read:
 - A minute is in a window exactly when the set isn't empty and every system in it allows that minute.
 - No window touches or overlaps another, even across Sunday midnight. So each is as long as it can be, and none is split there.
 - Converting a system's hours to your zone keeps their total.
 
-**The lasting windows,** given each system's hours and each zone's rules:
+**The lasting windows:**
 - A minute is in a window exactly when the set isn't empty and, at every moment of the period at which your clock shows that minute, every system in the set allows what its own clock shows.
 - No window touches or overlaps another, even across Sunday midnight, and none counts as overtaken.
 - The period runs from the moment that the clocks are read to the end of its last day in your zone. That's the `--until` day, which is 14 to 731 days after the first, or else 365 days after it.
@@ -107,16 +109,14 @@ Handing that period to the screen, starting in the lasting view with `--until`, 
 
 **The set,** in either view: every system in it is in the catalog, and in the set once. Removing one takes no shared minute from the rest.
 
-**The catalog,** given the days and times that a stretch names: one with the same day at both ends never runs past that day. Reading those days and times from the text, the rest of the hours, and the names and zones, is only tested.
-
-**The clocks,** given each zone's rules:
+**The clocks:**
 - Your clock and every system's are read at one moment: now, or the start of the `--on` day in your zone.
 - Each has its zone's exact offset, from that moment until its next change. With `--zone`, yours is the zone that you gave.
 - The change that's found for the set is the first one in your zone or in that of a system in the set.
 - A plain window counts as overtaken exactly when it isn't `all week` and its next turn ends after that change.
 - If a plain window isn't overtaken, every system in the set allows every moment of its next turn, by its zone's rules on that date.
 
-Finding the machine's zone, comparing its rules with the built-in ones, and the wording and color of the line that says how long the windows hold, are only tested.
+Finding the machine's zone and comparing its rules with the built-in ones are only tested. So is the "Valid" line, on the screen and in a copy, including the dates and the zone that it gives.
 
 **The screen:**
 - A row in the list of windows gets the "longest" mark exactly if its window is the first of the longest, and a `!` exactly if its window is overtaken.
@@ -131,12 +131,19 @@ These are about what the terminal library is asked to draw. That every row and s
 - Each copy sends the clipboard one text, made afresh from the selected window and the set as they are then. Nothing else on the screen writes to the clipboard.
 - Under a plain copy's "Valid" line is the warning if the window is overtaken, and a blank line if it isn't.
 - Each table has a row for each system, with that window in the system's local time beside its name.
-- A window in a system's local time is the same stretch of time, and lies within that system's hours. In a lasting copy, that's by the clocks as they really are all through the table's season.
+- That local time is the same stretch of time as the window, and lies within the system's hours. A plain table is sure to be right only until the next clock change, and a lasting one all through its season.
 - The seasons leave out no moment of the period, and each but the last ends at a clock change. A table is made only for a season in which your clock shows all of the window.
-- Given each zone's rules, a plain copy's dates are the selected window's next turn. The "Next turn" line has it on your clock, and each system has a row with the same stretch of time on its own clock on that date. Every system's hours allow all of it.
-- The dates come after the rest of the copy and a blank line, and `all week` has none. Any other plain window has them unless your clock is changed, a system doesn't allow the turn or has an offset with seconds during it, or the turn is within eight days of leaving the years 0000 to 9999.
 
-Writing a time or a date as text, the order of the dated rows, the "No dates" line, the headings, the zone labels, that each season appears with its table or its warning or is left out, laying out the table and printing it when you quit are only tested. Nothing can check that your terminal took the text.
+**The dates** at the end of a plain copy:
+- The "Next turn" line has the start and the end of the selected window's next turn, on your clock.
+- Each system has a row with that start and end on its own clock, and its hours allow the whole turn. A row has no offset, so **in an hour that its clock repeats, it doesn't say which of the two times is meant.** A turn that ends just as a clock changes has its end by the old time.
+- `all week` has no dates. Any other window has them, unless:
+  - your clock is changed before the turn ends
+  - a system doesn't allow all of the turn
+  - a system's zone isn't a whole number of minutes from UTC during the turn
+  - the turn is outside the years 0000 to 9999, or within eight days of either end of them.
+
+The rest of a copy is only tested: that each table and season does appear, the headings, the zone labels, the "No dates" line, the order of the dated rows, the layout, writing times and dates as text, and printing the copy when you quit. Nothing can check that your terminal took the text.
 
 The tests compare the windows with one slow model, and the screen and the clipboard with another, through generated sessions in zones far from UTC. A third steps through real dates around clock changes, to check the marks, the warning and the dates. A fourth steps through every minute of a period, to check the lasting windows, strips and copies. They also run the built program on 100,000 systems, and with 200 in a lasting set.
 
