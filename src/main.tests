@@ -386,6 +386,72 @@ test "a copy has dates only in the plain view" with Clock = clock_at("2027-01-07
   }
 }
 
+// Returns the copy of the longest window, with all of these systems in the set.
+fn copy_for(systems: [Str], options: Str) -> Text {
+  Fs.files["systems.csv"] = copy "name,zone,hours\n{systems.join("\n")}".bytes
+  Env.arguments = "systems.csv {options}".words().map(word => Text(word))
+  expect run_with_keys("{"\r".repeat(systems.size)}\t\r") == 0
+  printed_at_end()
+}
+
+test "a lasting table warns of each turn that a clock change cuts" {
+  systems = [
+    "build-farm,America/Los_Angeles,Fri 18:00-Mon 06:00; Wed 12:00-15:00",
+    "data-warehouse,UTC,Sat-Sun 00:00-24:00; Mon 00:00-03:00",
+  ]
+  expect copy_for(systems, "--zone UTC --on 2027-01-07 --until 2027-12-31").ends_with("""
+    Weekly window of 49h: Sat 02:00-Mon 03:00 (UTC)
+    Valid 2027-01-07 00:00 to the end of 2027-12-31, through every clock change
+
+    From 2027-01-07 00:00 to 2027-03-14 10:00 (UTC)
+    Fri 18:00-Sun 19:00  build-farm      America/Los_Angeles, UTC-08:00
+    Sat 02:00-Mon 03:00  data-warehouse  UTC
+    Warning: a clock change cuts the turn at 2027-03-14 10:00. Check its times.
+
+    From 2027-03-14 10:00 to 2027-11-07 09:00 (UTC)
+    Fri 19:00-Sun 20:00  build-farm      America/Los_Angeles, UTC-07:00
+    Sat 02:00-Mon 03:00  data-warehouse  UTC
+    Warning: a clock change cuts the turn at 2027-03-14 10:00. Check its times.
+    Warning: a clock change cuts the turn at 2027-11-07 09:00. Check its times.
+
+    From 2027-11-07 09:00 to 2028-01-01 00:00 (UTC)
+    Fri 18:00-Sun 19:00  build-farm      America/Los_Angeles, UTC-08:00
+    Sat 02:00-Mon 03:00  data-warehouse  UTC
+    Warning: a clock change cuts the turn at 2027-11-07 09:00. Check its times.
+
+    """)
+}
+
+// Returns the times that each season of a lasting copy warns of.
+fn cuts_by_season(text: Str) -> List<List<Text>> {
+  text.split_text("\nFrom ").list()[1..].map(season => season.lines().filter_map(line => {
+    rest = try line.strip_prefix("Warning: a clock change cuts the turn at ")
+    Text(try rest.strip_suffix(". Check its times."))
+  }))
+}
+
+test "a change at either end of the window cuts no turn" {
+  (allowed, is_cut) = each(("05:00-07:00", true), ("05:00-06:00", false), ("06:00-07:00", false))
+  systems = ["ny,America/New_York,Sun 00:00-04:00", "utc,UTC,Sun {allowed}"]
+  cuts: List<Text> = if is_cut { ["2027-11-07 06:00"] } else { [] }
+  expect cuts_by_season(copy_for(systems, "--zone UTC --on 2027-10-01 --until 2027-12-31"))
+    == [cuts, cuts]
+}
+
+test "a change of my own clock is judged by each season's own time for it" {
+  systems = ["ny,America/New_York,Sun 01:00-02:30", "utc,UTC,Sun 04:00-09:00"]
+  text = copy_for(systems, "--zone America/New_York --on 2027-01-07 --until 2027-12-31")
+  expect text.contains(": Sun 01:00-Sun 02:30 (") and text.contains("\nFrom 2027-11-07 01:00 to")
+  expect cuts_by_season(text) == [["2027-03-14 02:00"], ["2027-11-07 02:00"], []]
+}
+
+test "the period's own ends cut no turn, even if a clock changes just then" {
+  // On my clock, Berlin's change as 2027-03-28 starts, and as 2027-10-30 ends.
+  systems = ["a,Etc/GMT+1,Sat 12:00-Sun 12:00", "b,Europe/Berlin,all week"]
+  text = copy_for(systems, "--zone Etc/GMT+1 --on 2027-03-28 --until 2027-10-30")
+  expect cuts_by_season(text) == [[]]
+}
+
 test "Ctrl-C prints nothing, even after a copy" {
   expect run_with_keys("{two_copies}\x03") == 130 and not printed_at_end().contains("auth")
 }
