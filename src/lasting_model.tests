@@ -27,6 +27,8 @@ data Stretch { start: Int, length: Int }
 
 fn Stretch.covers(self, minute: Int) -> Bool { (minute - @start).floor_mod(10_080) < @length }
 
+fn Stretch.goes_on_after(self, minute: Int) -> Bool { @covers(minute) and @covers(minute + 1) }
+
 fn Stretch.text(self) -> Text {
   if @length == 10_080 { return "all week" }
   monday = moment("2027-01-04T00:00:00Z")
@@ -152,6 +154,18 @@ fn Model.season_lines(self, window: Stretch, first: Size, end: Size) -> List<Tex
     }
 
     lines.push("{local.text()} {names[member]} {sample.place.label(from)}")
+  }
+
+  // The table is wrong for a turn that the season takes up or leaves off partway through.
+  (opening, closing) = (@own.minutes[first], @own.minutes[end - 1])
+  for (time, is_change, is_partway) in [
+    (from, first > 0, window.goes_on_after(opening - 1)),
+    (to, end < @moments.size, window.goes_on_after(closing)),
+  ] {
+    if is_change and is_partway and window.length < 10_080 {
+      cut = held.format("%F %R", time)
+      lines.push("Warning: a clock change cuts the turn at {cut}. Check its times.")
+    }
   }
 
   lines
