@@ -20,6 +20,7 @@
 13. Every local time in a lasting copy is the window that I chose, by that season's clocks, and lies within that system's hours.
 14. Each dated row is the same stretch of time as the "Next turn" line, by that system's own clock on that date, and that's the next turn of the window that I chose.
 15. The dates only add lines to the end of a plain copy. Every other line is as it would be without them.
+16. A lasting table warns me if a clock change comes partway through my window.
 
 ## Other rules
 - The systems come from a CSV file that's named on the command line.

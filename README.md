@@ -80,6 +80,10 @@ Each clock change, in your zone or in that of a system in the set, cuts the peri
 
     Only part of the window falls here. Check its times.
 
+**A table doesn't hold for a turn that a clock change cuts in two.** So if a change's time on a season's "From" line is inside the window, and not at either end of it, there's a warning for it under that season's table. The period's own start and end aren't changes, and `all week` is never cut.
+
+    Warning: a clock change cuts the turn at 2027-03-14 10:00. Check its times.
+
 ## The catalog
 It's a CSV file with the columns `name`, `zone` and `hours`. A zone is an IANA name, such as `Europe/Berlin` or `UTC`. Hours are `all week`, `never`, or any of these with `;` between them:
 

@@ -94,7 +94,7 @@ pub spec fn minute_shown(micros: Int, offset: Int) -> Int {
 }
 
 // Left as it's set, the clock turns to `minute` just this long after the Unix epoch.
-spec fn strikes(clock: ZoneClock, minute: Minute, micros: Int) -> Bool {
+pub spec fn strikes(clock: ZoneClock, minute: Minute, micros: Int) -> Bool {
   micros % micros_per_minute == 0 and minute_shown(micros, clock.offset * 60) == minute
 }
 
@@ -120,6 +120,15 @@ pub fn ZoneClock.time_until(self, minute: Minute) -> Duration {
 
   since_monday = @read_at - first_monday + 1m * @offset
   1us * (1m * minute - since_monday).micros().floor_mod((1m * minutes_per_week).micros())
+}
+
+// How long it is at `moment` since this clock, left as it's set, last struck `minute`.
+pub fn ZoneClock.time_since(self, minute: Minute, moment: Moment) -> Duration {
+  claim 0s <= result < 1m * minutes_per_week
+  claim strikes(self, minute, moment.micros() - result.micros())
+
+  since_monday = moment - first_monday + 1m * @offset
+  1us * (since_monday - 1m * minute).micros().floor_mod((1m * minutes_per_week).micros())
 }
 
 // As in "Asia/Kolkata, UTC+05:30".

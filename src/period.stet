@@ -1,6 +1,6 @@
 // The time that a lasting window has to hold for, and the seasons that clock changes cut it into.
 import time { Date }
-import ./clocks { ZoneClock, minute_shown }
+import ./clocks { ZoneClock, micros_per_minute, minute_shown, strikes }
 import ./week { Span, minutes_per_week }
 
 // How many days the last day is after the first.
@@ -191,4 +191,29 @@ pub fn Season.coverage(self, window: Span) -> Coverage {
   }
 
   if not has_unshown { :whole } else if has_shown { :part } else { :nothing }
+}
+
+// Returns the clock changes at the season's two ends that come partway through a turn of the
+// window, on the operator's clock as it's set in that season.
+pub fn Period.cuts(self, season: Season, window: Span) -> List<Moment> {
+  claim every moment: Moment {
+    result.has(moment)
+      == ((moment == season.start or moment == season.end)
+        and @start < moment < @end
+        and window.length < minutes_per_week
+        and is_mid_turn(season.own, window, moment))
+  }
+
+  if window.length == minutes_per_week { return [] }
+  [season.start, season.end].filter(moment => {
+    @start < moment < @end and 0s < season.own.time_since(window.start, moment) < 1m * window.length
+  })
+}
+
+// On this clock as it's set, a turn of the window starts before `moment` and ends after it.
+spec fn is_mid_turn(clock: ZoneClock, window: Span, moment: Moment) -> Bool {
+  any start: Int {
+    strikes(clock, window.start, start)
+      and start < moment.micros() < start + window.length * micros_per_minute
+  }
 }

@@ -107,7 +107,10 @@ fn lasting_times(finder: Finder, period: Period, window: Size) -> Text {
   var text = "{heading(finder, span)}\n{validity(finder)}\n"
   for season in finder.seasons(period) {
     match season.coverage(span) {
-      :whole => text.add("\n{season_heading(season)}\n{season_table(finder, season, window)}")
+      :whole => {
+        text.add("\n{season_heading(season)}\n{season_table(finder, season, window)}")
+        for cut in period.cuts(season, span) { text.add("{cut_warning(season, cut)}\n") }
+      }
       :part => text.add("\n{season_heading(season)}\n{partial_warning}\n")
       :nothing => {}
     }
@@ -119,6 +122,10 @@ fn lasting_times(finder: Finder, period: Period, window: Size) -> Text {
 fn season_heading(season: Season) -> Text {
   clock = season.own
   "From {clock.format(season.start)} to {clock.format(season.end)} ({clock.label()})"
+}
+
+fn cut_warning(season: Season, cut: Moment) -> Text {
+  "Warning: a clock change cuts the turn at {season.own.format(cut)}. Check its times."
 }
 
 fn season_table(finder: Finder, season: Season, window: Size) -> Text {

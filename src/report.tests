@@ -95,6 +95,7 @@ test "a season that has only part of the window has a warning in place of its ta
 
     From 2027-03-14 06:00 to 2027-11-07 02:00 (America/New_York, UTC-04:00)
     Sun 01:00-Sun 06:00  a  America/Los_Angeles, UTC-07:00
+    Warning: a clock change cuts the turn at 2027-03-14 06:00. Check its times.
 
     From 2027-11-07 04:00 to 2028-01-01 00:00 (America/New_York, UTC-05:00)
     Sun 01:00-Sun 06:00  a  America/Los_Angeles, UTC-08:00
