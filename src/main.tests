@@ -452,6 +452,34 @@ test "the period's own ends cut no turn, even if a clock changes just then" {
   expect cuts_by_season(text) == [[]]
 }
 
+// Returns the copy for a turn on the night that New York's clocks go back, at 06:00 UTC.
+fn copy_as_clocks_go_back(allowed: Str) -> Text {
+  systems = ["ny,America/New_York,Sun 00:00-04:00", "utc,UTC,Sun {allowed}"]
+  copy_for(systems, "--zone UTC --on 2027-11-01")
+}
+
+test "a dated row has offsets if its clock goes back during the turn, and other rows don't" {
+  expect copy_as_clocks_go_back("05:30-06:15").ends_with("""
+    Next turn: 2027-11-07 05:30 to 2027-11-07 06:15 (UTC)
+    2027-11-07 01:30 (UTC-04:00) to 2027-11-07 01:15 (UTC-05:00)  ny
+    2027-11-07 05:30 to 2027-11-07 06:15  utc
+
+    """)
+}
+
+test "a dated row has offsets just if the turn overlaps or touches the times that are repeated" {
+  (allowed, dates) = each(
+    ("04:00-04:59", "2027-11-07 00:00 to 2027-11-07 00:59"),
+    ("04:00-05:00", "2027-11-07 00:00 (UTC-04:00) to 2027-11-07 01:00 (UTC-04:00)"),
+    ("05:00-06:00", "2027-11-07 01:00 (UTC-04:00) to 2027-11-07 02:00 (UTC-04:00)"),
+    ("06:00-06:45", "2027-11-07 01:00 (UTC-05:00) to 2027-11-07 01:45 (UTC-05:00)"),
+    ("07:00-08:00", "2027-11-07 02:00 (UTC-05:00) to 2027-11-07 03:00 (UTC-05:00)"),
+    ("07:01-08:00", "2027-11-07 02:01 to 2027-11-07 03:00"),
+    ("04:00-08:00", "2027-11-07 00:00 (UTC-04:00) to 2027-11-07 03:00 (UTC-05:00)"),
+  )
+  expect copy_as_clocks_go_back(allowed).contains("\n{dates}  ny\n")
+}
+
 test "Ctrl-C prints nothing, even after a copy" {
   expect run_with_keys("{two_copies}\x03") == 130 and not printed_at_end().contains("auth")
 }
