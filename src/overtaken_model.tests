@@ -70,11 +70,23 @@ fn Sample.allows_all(self, start: Moment, end: Moment) -> Bool {
   })
 }
 
+// Whether the turn overlaps or touches a quarter of an hour whose times the clock runs through
+// twice. None of these clocks goes back by more than an hour.
+fn meets_repeat(rules: Zone, start: Moment, end: Moment) -> Bool {
+  quarters_between(start - quarter, end + quarter).any(at => {
+    quarters_between(at - 1h, at + 1h + quarter)
+      .any(other => other != at and rules.to_local(other) == rules.to_local(at))
+  })
+}
+
 // The end is a quarter of an hour after what the clock shows as the last quarter begins.
-fn dates_text(rules: Zone, start: Moment, end: Moment) -> Text {
+fn dates_text(rules: Zone, start: Moment, end: Moment, has_offsets: Bool = false) -> Text {
   last = rules.to_local(end - quarter).plus(quarter) else panic("that's before the year 10000")
-  [rules.to_local(start), last]
-    .map(wall => "{wall.date} {wall.time.hour.zero_pad(2)}:{wall.time.minute.zero_pad(2)}")
+  [(rules.to_local(start), start), (last, end - quarter)]
+    .map(((wall, at)) => {
+      offset = if has_offsets { rules.format(" (UTC%:z)", at) } else { "" }
+      "{wall.date} {wall.time.hour.zero_pad(2)}:{wall.time.minute.zero_pad(2)}{offset}"
+    })
     .join(" to ")
 }
 
@@ -92,7 +104,8 @@ fn ending(window: Span, set: [Sample], names: [Text], home: Zone, label: Str, no
 
   var text = "\nNext turn: {dates_text(home, start, end)} ({label}\n"
   for at, sample in set {
-    text.add("{dates_text(sample.place.rules(), start, end)}  {names[at]}\n")
+    rules = sample.place.rules()
+    text.add("{dates_text(rules, start, end, meets_repeat(rules, start, end))}  {names[at]}\n")
   }
 
   text
