@@ -21,6 +21,7 @@
 14. Each dated row is the same stretch of time as the "Next turn" line, by that system's own clock on that date, and that's the next turn of the window that I chose.
 15. The dates only add lines to the end of a plain copy. Every other line is as it would be without them.
 16. A lasting table warns me if a clock change comes partway through my window.
+17. On the night of a clock change, a dated row can be read only one way.
 
 ## Other rules
 - The systems come from a CSV file that's named on the command line.
@@ -30,7 +31,7 @@
 - Ctrl-T also works while a copy is shown, and closes it. Up and Down scroll only a lasting copy. Page Up and Page Down scroll either kind.
 - A change of a zone's abbreviation alone isn't a clock change, and doesn't cut a season.
 - Sets don't reach 1,000 systems, so a copy of either kind is sent whole, with no warning about its size.
-- A turn that ends just as a clock changes has its end as that clock was set before the change. A dated row has no offset, even in an hour that its clock repeats.
+- A turn that ends just as a clock changes has its end as that clock was set before the change. If the row has offsets, that end has the old one.
 - A copy also has no dates, and says why, if one would be outside the years 0000 to 9999, or if a system's zone isn't a whole number of minutes from UTC during the turn. If several systems stand in the way of the dates, it names the first in the set.
 - An empty set has no windows, and not the whole week.
 - Windows are listed by when they start, from Monday 00:00. If several tie for the longest, the first is marked.

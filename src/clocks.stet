@@ -4,7 +4,7 @@ import ./hours
 import ./week { Minute, minutes_per_day, minutes_per_week }
 
 // Minutes ahead of UTC. This is the range that lib/zone allows.
-type Offset = Int where -10_199 <= it <= 10_199
+pub type Offset = Int where -10_199 <= it <= 10_199
 
 pub data ZoneClock {
   name: Text,
@@ -134,7 +134,11 @@ pub fn ZoneClock.time_since(self, minute: Minute, moment: Moment) -> Duration {
 // As in "Asia/Kolkata, UTC+05:30".
 pub fn ZoneClock.label(self) -> Text {
   if @name == "UTC" { return "UTC" }
-  "{@name}, UTC{if @offset < 0 { "-" } else { "+" }}{hours.format_time(@offset.abs())}"
+  "{@name}, {format_offset(@offset)}"
+}
+
+pub fn format_offset(offset: Offset) -> Text {
+  "UTC{if offset < 0 { "-" } else { "+" }}{hours.format_time(offset.abs())}"
 }
 
 // The date and time that this clock shows at `moment`, if it hasn't been changed by then.

@@ -1,6 +1,6 @@
 // Puts what the finder has found into words.
 import unicode
-import ./clocks { format_utc }
+import ./clocks { format_offset, format_utc }
 import ./finder { Finder, has_whole_window }
 import ./hours
 import ./period { Period, Season }
@@ -89,7 +89,11 @@ fn next_turn(finder: Finder, window: Size) -> Text {
   text
 }
 
-fn format_dates(dates: Dates) -> Text { "{format_utc(dates.start)} to {format_utc(dates.end)}" }
+fn format_dates(dates: Dates) -> Text {
+  (start, end) = (format_utc(dates.start), format_utc(dates.end))
+  (at_start, at_end) = dates.offsets else return "{start} to {end}"
+  "{start} ({format_offset(at_start)}) to {end} ({format_offset(at_end)})"
+}
 
 fn reason(problem: turn.Problem) -> Text {
   match problem {

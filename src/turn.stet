@@ -1,6 +1,7 @@
 // The dates of a plain window's next turn, on the operator's clock and on each system's.
+import zone { Zone }
 import ./catalog { System }
-import ./clocks { ZoneClock, micros_per_minute, next_strikes }
+import ./clocks { Offset, ZoneClock, micros_per_minute, next_strikes }
 import ./finder { Finder }
 import ./lasting { minute_at }
 import ./period { Season }
@@ -11,7 +12,8 @@ import ./week { Span, minutes_per_week }
 data Turn { start: Moment, end: Moment }
 
 // What one clock shows at a turn's two ends. Each is the moment at which UTC shows the same.
-pub data Dates { start: Moment, end: Moment }
+// `offsets` has the clock's offset at each end, where the times alone could be misread.
+pub data Dates { start: Moment, end: Moment, offsets: (Offset, Offset)? = none }
 
 // `members` is in the order of the set.
 pub data NextTurn { own: Dates, members: List<Dates> }
@@ -26,6 +28,9 @@ pub type Problem =
 // The years 0000 to 9999, which are all that a date can be written in.
 const calendar_start = Moment.from_seconds(-62_167_219_200)
 const calendar_end = Moment.from_seconds(253_402_300_800)
+
+// No offset reaches eight days, so no clock goes back by this much.
+const longest_repeat = 16 * 24h
 
 // By its zone's rules, the clock shows these dates as the turn starts and as it comes to its end.
 spec fn is_shown_as(turn: Turn, clock: ZoneClock, dates: Dates) -> Bool {
@@ -51,6 +56,27 @@ spec fn is_ever_fractional(turn: Turn, clock: ZoneClock) -> Bool {
   }
 }
 
+// If the clock goes back at `change`, it runs through the same times just before and just after.
+// The turn overlaps or touches one of those runs.
+spec fn meets_repeat_at(turn: Turn, rules: Zone, change: Moment) -> Bool {
+  back = (rules.offset_at(change - 1us).seconds - rules.offset_at(change).seconds) * 1_000_000
+  back > 0
+    and change.micros() - back <= turn.end.micros()
+    and turn.start.micros() <= change.micros() + back
+}
+
+// The dates have offsets just if the turn meets times that are repeated, and those take each time
+// to the turn's own. Without them, the dates are at least as far apart as the turn is long.
+spec fn has_due_offsets(turn: Turn, rules: Zone, dates: Dates) -> Bool {
+  (dates.offsets is not none) == (any change: Moment { meets_repeat_at(turn, rules, change) })
+    and if dates.offsets is some((at_start, at_end)) {
+      dates.start.micros() - at_start * micros_per_minute == turn.start.micros()
+        and dates.end.micros() - at_end * micros_per_minute == turn.end.micros()
+    } else {
+      dates.end.micros() - dates.start.micros() >= turn.end.micros() - turn.start.micros()
+    }
+}
+
 // The turn may come after a clock change, so each clock is read by its zone's rules on that date.
 pub fn next(finder: Finder, window: Size) -> NextTurn {
   require window < finder.windows.size
@@ -74,6 +100,16 @@ pub fn next(finder: Finder, window: Size) -> NextTurn {
   claim if succeeds {
     result.members.size == finder.chosen.size and every position, id in finder.chosen {
       is_shown_as(due, finder.catalog.systems.at(id).clock, result.members[position])
+    }
+  }
+
+  claim if succeeds {
+    every position, id in finder.chosen {
+      has_due_offsets(
+        due,
+        finder.catalog.systems.at(id).clock.rules.value,
+        result.members[position],
+      )
     }
   }
 
@@ -118,7 +154,7 @@ pub fn next(finder: Finder, window: Size) -> NextTurn {
   for position in 0..finder.chosen.size {
     system = finder.member(position)
     turn.check_hours(system)
-    members.push(turn.dates_on(system.clock))
+    members.push(turn.row_for(system.clock))
   }
 
   NextTurn { own, members }
@@ -142,9 +178,55 @@ fn Turn.dates_on(self, clock: ZoneClock) -> Dates {
   Dates { start, end }
 }
 
+fn Turn.row_for(self, clock: ZoneClock) -> Dates {
+  proved require @start < @end and not is_ever_fractional(self, clock)
+  claim if succeeds {
+    is_shown_as(self, clock, result) and has_due_offsets(self, clock.rules.value, result)
+  }
+
+  dates = @dates_on(clock)
+  if not @meets_repeat(clock.rules.value) { return dates }
+  Dates { ..dates, offsets: ((dates.start - @start) / 1m, (dates.end - @end) / 1m) }
+}
+
+// The change needn't be in the turn, and may even have come before the clocks were read.
+fn Turn.meets_repeat(self, rules: Zone) -> Bool {
+  proved require calendar_start - longest_repeat < @start < @end < calendar_end + longest_repeat
+  claim result == any change: Moment { meets_repeat_at(self, rules, change) }
+
+  // Otherwise the clock doesn't go back in the turn.
+  claim result or rules.offset_at(@start).seconds <= rules.offset_at(@end - 1us).seconds
+
+  var moment = @start - longest_repeat
+  while rules.next_change(moment) is some(change) and change < @end + longest_repeat {
+    invariant @start - longest_repeat <= moment
+    invariant every earlier: Moment {
+      if earlier <= moment { not meets_repeat_at(self, rules, earlier) }
+    }
+
+    invariant if @start <= moment {
+      rules.offset_at(@start).seconds <= rules.offset_at(min(moment, @end - 1us)).seconds
+    }
+
+    prove rules.offset_at(change - 1us).seconds == rules.offset_at(moment).seconds
+    back = 1s * (rules.offset_at(moment).seconds - rules.offset_at(change).seconds)
+    if back > 0s and change - back <= @end and @start <= change + back {
+      prove meets_repeat_at(self, rules, change)
+      return true
+    }
+
+    moment = change
+  }
+
+  false
+}
+
 // Fails unless the system's hours allow all that its clock shows during the turn.
 fn Turn.check_hours(self, system: System) {
-  claim if succeeds { is_in_hours(system, @start, @end) }
+  claim if succeeds {
+    is_in_hours(system, @start, @end) and not is_ever_fractional(self, system.clock)
+  }
+
   claim if fails Problem.outside_hours(_) { not is_in_hours(system, @start, @end) }
   claim if fails Problem.fractional_offset(_) { is_ever_fractional(self, system.clock) }
 
