@@ -53,6 +53,21 @@ test "hours that could mean two things are refused" {
   expect parse("Mon-Fri 02:00-Sat 02:00") fails :end_day_of_many
 }
 
+test "hours that don't look like an office day are taken as 24-hour" {
+  (text, length) = each(
+    ("Sat 2:00-4:00", "2h"),
+    ("Sat 9:00-17:00", "8h"),
+    ("Sat 22:00-2:00", "4h"),
+    ("Sat 13:00-1:00", "12h"),
+    ("Sat 09:00-05:00", "20h"),
+    ("Sat 9:00-Sun 5:00", "20h"),
+    ("Sat 9:00-05:00", "20h"),
+    ("Sat 9:00-0:30", "15h 30m"),
+    ("Sat 12:00-10:00", "22h"),
+  )
+  expect parse(text).map(span => format_length(span.length)) == [length]
+}
+
 test "a time with a letter in it is refused" {
   expect parse("Sat 02:00-{each("03:3o", "o3:30", "03:-1")}") fails :bad_time
 }

@@ -193,6 +193,13 @@ test "hours that end earlier on the day that they start are refused, with what t
   expect has_logged("two parts if you meant most of a week")
 }
 
+test "hours that look like an office day on a 12-hour clock are refused, with what to write" {
+  allowed = each("Sat 9:00-5:00", "Sat 10:00-2:00", "Mon-Fri 12:30-1:30")
+  Fs.files["systems.csv"] = copy "name,zone,hours\na,UTC,{allowed}".bytes
+  expect run_with_keys("") == 2 and has_logged("line 2: ")
+  expect has_logged("use the 24-hour clock with two digits")
+}
+
 test "a bad option is refused" {
   Env.arguments = each(["systems.csv", "--on", "2027-02-30"], ["systems.csv", "--zoen", "UTC"])
   expect run_with_keys("") == 2 and has_logged("--help")
