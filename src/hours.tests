@@ -129,6 +129,24 @@ test "hours on a range of days allow just the minutes that README.md says" (
   }
 }
 
+// Written on a 12-hour clock, these are the times from 1:00 to 12:59, and from 1:00 to 9:59.
+type Opening = Int where 60 <= it < 13 * 60
+type Closing = Int where 13 * 60 <= it < 22 * 60
+
+test "an office day on a 12-hour clock never allows a minute that the team didn't mean" (
+  day: Weekday,
+  from: Opening,
+  to: Closing,
+) {
+  opening = "{(from / 60).zero_pad(each(1, 2))}:{(from % 60).zero_pad(2)}"
+  closing = "{to / 60 - 12}:{(to % 60).zero_pad(2)}"
+  spans = parse("{day_names[day]} {opening}{each("-", " - ")}{closing}") catch _ { return }
+  meant = Span { start: day * 1440 + from, length: to - from }
+  for minute in 0..minutes_per_week {
+    if spans.any(span => span.covers(minute)) { expect meant.covers(minute) }
+  }
+}
+
 test "hours that name one day at both ends stay within that day, however it's written" (
   day: Weekday,
   from: DayMinute,
