@@ -100,6 +100,8 @@ It's a CSV file with the columns `name`, `zone` and `hours`. A zone is an IANA n
 
 A stretch that ends earlier on the day that it starts, such as `Sat 22:00-Sat 02:00`, is refused. For one night, write `Sat 22:00-Sun 02:00`. For most of a week, write two parts, as in `Sat 22:00-Mon 00:00; Mon 00:00-Sat 02:00`.
 
+Times are on the 24-hour clock. `Sat 9:00-5:00` could be an office day, so hours are refused if they start before 13:00 and run past midnight to a one-digit hour from 1 to 9, with no day named for the end. Write `Sat 09:00-17:00`, or for overnight, `Sat 09:00-05:00`. **All other hours are taken as 24-hour,** so `Sat 2:00-4:00` is in the night, and `Sat 11:00-10:00` is 23 hours.
+
 ## What's proved
 The proofs take each zone's rules, and each system's name, zone and hours, as given. Reading the catalog is only tested, apart from one rule: once its days and times are read, a stretch with the same day at both ends never runs past that day.
 

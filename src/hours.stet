@@ -16,6 +16,7 @@ pub table Problem | message: LogLine {
   starts_at_24    | "hours can't start at 24:00, so write 00:00 of the next day"
   ends_at_start   | "hours can't end as they start, so write 00:00-24:00, all week or never"
   runs_backwards  | "hours can't end earlier on the day that they start, so name the next day if you meant overnight, or write them in two parts if you meant most of a week"
+  twelve_hour     | "these hours could be a day on a 12-hour clock, so use the 24-hour clock with two digits, as in 09:00-17:00, or 09:00-05:00 if you meant overnight"
   end_day_of_many | "only hours that start on a single day can name the day that they end"
 }
 
@@ -40,6 +41,7 @@ fn parse_entry(entry: Str) -> List<Span> {
   length = match to_text.words().list() {
     [time] => {
       to = parse_time(time)
+      if to < from < 13 * 60 and could_be_pm(time) { fail Problem.twelve_hour }
       if to < from { to + minutes_per_day - from } else { to - from }
     }
     [end_day, time] => {
@@ -53,6 +55,9 @@ fn parse_entry(entry: Str) -> List<Span> {
   if length == 0 { fail Problem.ends_at_start }
   days.map(day => Span { start: day * minutes_per_day + from, length })
 }
+
+// On the 24-hour clock, a time such as 5:00 is usually written 05:00.
+fn could_be_pm(time: Str) -> Bool { time.bytes is ['1'..='9', ':', ..] }
 
 // How long a stretch that names the day of its end lasts.
 fn minutes_between(day: Day, from: TimeOfDay, end_day: Day, to: TimeOfDay) -> Minute {

@@ -49,6 +49,9 @@ test "hours that could mean two things are refused" {
   expect parse("Sat 02:00-02:00") fails :ends_at_start
   expect parse("Sat 02:00-Sat 02:00") fails :ends_at_start
   expect parse("Sat 22:00-Sat {each("00:00", "02:00", "21:59")}") fails :runs_backwards
+  expect parse(
+    "Sat {each("12:59-1:00", "09:00-5:00", "10:00-9:59", "9:30-9:00")}"
+  ) fails :twelve_hour
   expect parse("Sat 24:00-02:00") fails :starts_at_24
   expect parse("Mon-Fri 02:00-Sat 02:00") fails :end_day_of_many
 }
@@ -102,10 +105,17 @@ test "hours on a range of days allow just the minutes that README.md says" (
 ) {
   to = last_minute + 1
   names = ["Mon", "Tue", "Wed", "Thu", "Fri", "Sat", "Sun"]
-  times = [from, to].map(minutes => "{minutes / 60}:{(minutes % 60).zero_pad(2)}")
+  digits = each(1, 2)
+  times =
+    [from, to].map(minutes => "{(minutes / 60).zero_pad(digits)}:{(minutes % 60).zero_pad(2)}")
   text = "{names[first]}-{names[last]} {times.join("-")}"
   if from == to {
     expect parse(text) fails :ends_at_start
+    return
+  }
+
+  if digits == 1 and from / 60 < 13 and to < from and 1 <= to / 60 <= 9 {
+    expect parse(text) fails :twelve_hour
     return
   }
 
