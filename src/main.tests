@@ -393,6 +393,81 @@ test "a copy has dates only in the plain view" with Clock = clock_at("2027-01-07
   }
 }
 
+const begun_line =
+  "No dates: that turn has already begun. Start the finder again for the next one.\n"
+
+// Starts at `started`, adds the system and goes to its windows. Then sets the clock to each step's
+// time, and presses its keys. Returns what's printed on quitting.
+fn printed_later(system: Str, options: Str, started: Str, steps: [(Str, Str)]) -> Text {
+  run_as_written()
+  Fs.files["systems.csv"] = copy "name,zone,hours\n{system}".bytes
+  Env.arguments = "systems.csv --zone UTC {options}".words().map(word => Text(word))
+  Stdin.after(500ms, "\r\t")
+  Stdin.after(1s * (steps.size + 1), ctrl_q)
+
+  var now = samples.moment(started)
+  with Clock = FakeClock { ms: now.ms(), frozen: true } {
+    for at, (time, keys) in steps {
+      Clock.jump_after(1s * (at + 1), samples.moment(time) - now)
+      Stdin.after(1s * (at + 1) + 500ms, keys)
+      now = samples.moment(time)
+    }
+
+    expect main() == 0
+  }
+
+  printed_at_end()
+}
+
+const brief_system = "a,UTC,Thu 14:36-14:37"
+
+const brief_dates = """
+  Next turn: 2027-01-07 14:36 to 2027-01-07 14:37 (UTC)
+  2027-01-07 14:36 to 2027-01-07 14:37  a
+
+  """
+
+test "a copy has no dates once its turn has begun, unless --on gave the day" {
+  (time, has_begun) = each(
+    ("2027-01-07T14:36:00Z", false),
+    ("2027-01-07T14:36:01Z", true),
+    ("2027-01-14T14:36:00Z", true),
+  )
+  (options, since) = each(("", "14:34"), ("--on 2027-01-07", "00:00"))
+  ending = if has_begun and options.is_empty() { begun_line } else { brief_dates }
+  text = """
+    Weekly window of 1m: Thu 14:36-Thu 14:37 (UTC)
+    Valid from 2027-01-07 {since} (no clock change is due)
+
+    Thu 14:36-Thu 14:37  a  UTC
+
+    {ending}
+    """
+  expect printed_later(brief_system, options, "2027-01-07T14:34:00Z", [(time, "\r")])
+    .ends_with(text)
+  expect Stdout.out.contains("\x1b]52;c;{codec.base64(text)}")
+}
+
+test "a copy that I've made keeps its dates" {
+  steps = [("2027-01-07T14:36:00Z", "\r"), ("2027-01-07T14:40:00Z", each("", "\r", "\r\t"))]
+  expect printed_later(brief_system, "", "2027-01-07T14:34:00Z", steps).ends_with(brief_dates)
+}
+
+test "a copy that has no dates for another reason stays as it is" {
+  (allowed, options, ending) = each(
+    ("Sun 17:00-21:00", "", "No dates: the clock change puts the next turn outside a's hours."),
+    ("all week", "", "all week  a  America/New_York, UTC-05:00"),
+    (
+      "Sun 17:00-21:00",
+      "--until 2027-03-31",
+      "Sun 17:00-Sun 21:00  a  America/New_York, UTC-04:00",
+    ),
+  )
+  steps = [("2027-04-01T00:00:00Z", "\r")]
+  expect printed_later("a,America/New_York,{allowed}", options, "2027-03-13T00:00:00Z", steps)
+    .ends_with("\n{ending}\n")
+}
+
 // Returns the copy of the longest window, with all of these systems in the set.
 fn copy_for(systems: [Str], options: Str) -> Text {
   Fs.files["systems.csv"] = copy "name,zone,hours\n{systems.join("\n")}".bytes
