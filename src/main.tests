@@ -468,6 +468,42 @@ test "a copy that has no dates for another reason stays as it is" {
     .ends_with("\n{ending}\n")
 }
 
+// Returns each text that was sent to the clipboard.
+fn clipboard_texts() -> List<Text> {
+  output = Stdout.out.utf8_lossy()
+  output.split_text("\x1b]52;c;").list()[1..].map(command => {
+    encoded = command.cut('\x07').0.cut('\x1b').0
+    codec.from_base64(encoded)?.into_text() else panic("{encoded} isn't a copy")
+  })
+}
+
+type SecondsEarly = Int where 0 <= it < 7 * 86_400
+type Steps = Int where -3 <= it <= 3
+
+// The times of the copies are in any order, since the machine's clock can be set back.
+test "whenever I copy, I'm given the turn's dates just if it hasn't begun" (
+  place: Place,
+  early: SecondsEarly,
+  lateness: [Steps; 3],
+) {
+  rules = tzdata.load(place.zone_name) else panic("that's a zone")
+  turn = samples.moment("2027-01-17T23:00:00Z")
+  allowed = [turn, turn + 2h].map(at => rules.format("%a %R", at)).join("-")
+  step = each(1ms, 1h, 100h)
+  times = lateness.map(count => turn + step * count)
+
+  steps = times.map(time => "{time}")
+  system = "a,{place.zone_name},{allowed}"
+  _ = printed_later(system, "", "{turn - 1s * early}", steps.map(time => (time[..], "\r\r")))
+
+  copies = clipboard_texts()
+  expect copies.size == times.size
+  for at, text in copies {
+    expect text.contains("\nNext turn: 2027-01-17 23:00 to ") == (times[at] <= turn)
+    expect text.ends_with("\n\n{begun_line}") == (times[at] > turn)
+  }
+}
+
 // Returns the copy of the longest window, with all of these systems in the set.
 fn copy_for(systems: [Str], options: Str) -> Text {
   Fs.files["systems.csv"] = copy "name,zone,hours\n{systems.join("\n")}".bytes
