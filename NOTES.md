@@ -22,6 +22,7 @@
 15. The dates only add lines to the end of a plain copy. Every other line is as it would be without them.
 16. A lasting table warns me if a clock change comes partway through my window.
 17. On the night of a clock change, a dated row can be read only one way.
+18. Without `--on`, a new copy never gives the dates of a turn that has already begun.
 
 ## Other rules
 - The systems come from a CSV file that's named on the command line.
@@ -41,7 +42,7 @@
 - The screen says what `!` means while any window is overtaken, even one that's scrolled out of sight. Those marks follow the set, and have no say in the windows, their order, the longest or the selection.
 - The search leaves out systems that are already in the set. It ignores case unless a capital is typed. A match whose whole name was typed comes first. With nothing typed, it lists the catalog in order.
 - In the plain view, the line that says until when the windows hold turns red if that's within seven days.
-- The clocks are read once, at the start. So a window that began even a second earlier is under way, and no `!` comes or goes as time passes. The set isn't saved.
+- The clocks are read once, at the start. So a window that began even a second earlier is under way, and no `!` comes or goes as time passes. The time of a copy only decides whether its turn has begun, and any other reason for having no dates comes first. The set isn't saved.
 - One bad row refuses the whole catalog, with its line number. So does a catalog with no systems. Other columns are ignored, but no two columns can have the same heading.
 - Names can't be blank, have control characters or differ only in case. A name of nothing but invisible characters counts as blank.
 - A system's hours may overlap, and those minutes count once. Hours that end as they start, such as `Sat 02:00-02:00`, are refused as ambiguous.

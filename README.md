@@ -37,6 +37,10 @@ A dated row is by that system's clock as it really is on that date, so in a mark
 
     No dates: the clock change puts the next turn outside auth-gateway's hours.
 
+The clocks are read only when the finder starts. So without `--on`, if you copy a window later than the start of that turn, it has this in place of its dates. A copy that you've already made stays as it is.
+
+    No dates: that turn has already begun. Start the finder again for the next one.
+
 When a clock goes back, it runs through the same times twice. If the turn overlaps or touches either run, that system's row has the offset after both of its times:
 
     2027-11-07 01:30 (UTC-04:00) to 2027-11-07 01:15 (UTC-05:00)  auth-gateway

@@ -12,6 +12,8 @@ pub type Outlook = covers(Period) | refused(Text)
 pub type App {
   pub readonly finder: Finder,
   pub readonly outlook: Outlook,
+  // Whether the clocks were read at the real time, and not on a day that --on gave.
+  pub readonly is_live: Bool,
   pub typed: Text = "",
   // The systems that match `typed` and aren't in the set yet, with the best first.
   pub readonly matches: List<Id<System>> = [],
@@ -31,9 +33,10 @@ pub type App {
       is_first_longest(@finder.windows, @selected_window)
     }
   }
+  claim every method { @is_live == old @is_live }
 
-pub fn App.new(take finder: Finder, take outlook: Outlook) -> App {
-  var app = App { finder, outlook }
+pub fn App.new(take finder: Finder, take outlook: Outlook, is_live: Bool) -> App {
+  var app = App { finder, outlook, is_live }
   app.search()
   app
 }
@@ -99,13 +102,14 @@ pub fn App.switch_view(edit self) {
 
 pub fn App.select_window(edit self, position: Size) { @selected_window = position }
 
-pub fn App.copy_selected(edit self) {
+pub fn App.copy_selected(edit self, now: Moment) {
   require @selected_window < @finder.windows.size
 
   // What was copied before has no say in this.
-  claim @copied == report.local_times(old @finder, old @selected_window)
+  claim @copied
+    == report.local_times(old @finder, old @selected_window, if old @is_live { now } else { none })
 
-  @copied = report.local_times(@finder, @selected_window)
+  @copied = report.local_times(@finder, @selected_window, if @is_live { now } else { none })
   @is_showing_copy = true
 }
 

@@ -130,14 +130,17 @@ fn lasting_period(finder: Finder, options: Options) -> Period {
 }
 
 fn start(options: Options) -> App {
+  claim if succeeds { result.is_live == (options.on is none) }
+
   finder = load(options)
+  is_live = options.on is none
   period = lasting_period(finder, options) catch e {
     // Without --until, the operator may only want the plain view.
     if options.until is not none { fail e }
-    return App.new(finder, :refused("{e.message}"))
+    return App.new(finder, :refused("{e.message}"), is_live)
   }
 
-  var app = App.new(finder, :covers(period))
+  var app = App.new(finder, :covers(period), is_live)
   if options.until is not none { app.switch_view() }
   app
 }

@@ -34,7 +34,12 @@ pub fn Operator.new(
   rules = tzdata.load(zone_name) else panic("{zone_name} isn't a zone")
   finder = Finder.new(Catalog.parse(catalog, now), ZoneClock.at(now, zone_name, rules))
   outlook = app.Outlook.covers(Period.new(finder.clock, until))
-  Operator { app: App.new(finder, outlook), session: ui.Session.new(size, styles.theme) }
+
+  // The simulated clock has nothing to do with `now`, so this is as with --on.
+  Operator {
+    app: App.new(finder, outlook, is_live: false),
+    session: ui.Session.new(size, styles.theme),
+  }
 }
 
 pub fn Operator.press(edit self, keys: Str) -> tui.Frame {

@@ -13,8 +13,8 @@ const overtaken_warning =
 const partial_warning = "Only part of the window falls here. Check its times."
 
 // Returns the text that's copied out: one window on the operator's clock, and then on each
-// system's.
-pub fn local_times(finder: Finder, window: Size) -> Text {
+// system's. `now` is the time of the copy, or none if --on gave the day.
+pub fn local_times(finder: Finder, window: Size, now: Moment?) -> Text {
   // A plain table has a row for each system, with this window on that system's clock beside its
   // name.
   claim before unicode.format_table(table_rows, _) {
@@ -39,7 +39,7 @@ pub fn local_times(finder: Finder, window: Size) -> Text {
     if finder.windows[window].length == minutes_per_week {
       result == plain_times(finder, window)
     } else {
-      result == "{plain_times(finder, window)}\n{next_turn(finder, window)}"
+      result == "{plain_times(finder, window)}\n{next_turn(finder, window, now)}"
     }
   }
 
@@ -51,7 +51,7 @@ pub fn local_times(finder: Finder, window: Size) -> Text {
   } else if finder.windows[window].length == minutes_per_week {
     plain_times(finder, window)  // It has no start, and so no next turn.
   } else {
-    "{plain_times(finder, window)}\n{next_turn(finder, window)}"
+    "{plain_times(finder, window)}\n{next_turn(finder, window, now)}"
   }
 }
 
@@ -71,16 +71,21 @@ fn plain_times(finder: Finder, window: Size) -> Text {
     """
 }
 
-fn next_turn(finder: Finder, window: Size) -> Text {
+fn next_turn(finder: Finder, window: Size, now: Moment?) -> Text {
   // The operator's dates come first, and each system's are beside its name.
-  claim if turn.next(finder, window) returns found {
+  claim if turn.next(finder, window, now) returns found {
     result.starts_with("Next turn: {format_dates(found.own)} ({own_zone(finder)})\n")
       and every position, local in found.members {
         result.contains("\n{format_dates(local)}  {finder.member(position).name}\n")
       }
   }
 
-  dates = turn.next(finder, window) catch problem { return "No dates: {reason(problem)}.\n" }
+  // A turn that's refused has only the reason.
+  claim if turn.next(finder, window, now) fails turn.Problem(problem) {
+    result == "No dates: {reason(problem)}.\n"
+  }
+
+  dates = turn.next(finder, window, now) catch problem { return "No dates: {reason(problem)}.\n" }
   var text = "Next turn: {format_dates(dates.own)} ({own_zone(finder)})\n"
   for position, local in dates.members {
     text.add("{format_dates(local)}  {finder.member(position).name}\n")
@@ -101,6 +106,7 @@ fn reason(problem: turn.Problem) -> Text {
     :outside_hours(name) => "the clock change puts the next turn outside {name}'s hours"
     :fractional_offset(name) => "by then, {name}'s zone isn't a whole number of minutes from UTC"
     :outside_calendar => "the next turn isn't within the years 0000 to 9999"
+    :already_begun => "that turn has already begun. Start the finder again for the next one"
   }
 }
 

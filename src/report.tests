@@ -16,7 +16,7 @@ fn one_system(zone_and_hours: Str) -> Text { "name,zone,hours\na,{zone_and_hours
 fn season_count(text: Str) -> Size { text.lines().count(line => line.starts_with("From ")) }
 
 test "a lasting copy has a table for each season" {
-  expect local_times(lasting_finder(gateway_and_queue, "UTC"), 2) == """
+  expect local_times(lasting_finder(gateway_and_queue, "UTC"), 2, none) == """
     Weekly window of 3h: Sun 22:00-Mon 01:00 (UTC)
     Valid 2027-01-07 00:00 to the end of 2027-12-31, through every clock change
 
@@ -38,7 +38,7 @@ test "a lasting copy has a table for each season" {
 test "a system that has left the set cuts no season" {
   var finder = lasting_finder(gateway_and_queue, "UTC")
   finder.remove(0)
-  expect local_times(finder, 2) == """
+  expect local_times(finder, 2, none) == """
     Weekly window of 6h: Sun 21:00-Mon 03:00 (UTC)
     Valid 2027-01-07 00:00 to the end of 2027-12-31, through every clock change
 
@@ -50,7 +50,7 @@ test "a system that has left the set cuts no season" {
 
 test "each season's ends are on my clock as it's set in that season" {
   finder = lasting_finder(one_system("America/New_York,Sat 10:00-14:00"), "Europe/Berlin")
-  expect local_times(finder, 0) == """
+  expect local_times(finder, 0, none) == """
     Weekly window of 3h: Sat 16:00-Sat 19:00 (Europe/Berlin)
     Valid 2027-01-07 00:00 to the end of 2027-12-31, through every clock change
 
@@ -75,15 +75,15 @@ test "each season's ends are on my clock as it's set in that season" {
 test "a season in which the window never comes is left out" {
   (until, count) = each(("2027-03-19", 1), ("2027-03-20", 2))
   finder = lasting_finder(one_system("America/New_York,Sat 10:00-14:00"), "Europe/Berlin", until)
-  text = local_times(finder, 0)
+  text = local_times(finder, 0, none)
   expect season_count(text) == count and text.contains("\nFrom 2027-01-07 00:00 to")
 }
 
 test "a season that has only part of the window has a warning in place of its table" {
   catalog = one_system("America/Los_Angeles,Tue 01:00-03:00; Sun 00:00-06:00")
   finder = lasting_finder(catalog, "America/New_York")
-  expect season_count(local_times(finder, 0)) == 3
-  expect local_times(finder, 1) == """
+  expect season_count(local_times(finder, 0, none)) == 3
+  expect local_times(finder, 1, none) == """
     Weekly window of 5h: Sun 04:00-Sun 09:00 (America/New_York)
     Valid 2027-01-07 00:00 to the end of 2027-12-31, through every clock change
 
@@ -104,7 +104,7 @@ test "a season that has only part of the window has a warning in place of its ta
 }
 
 test "all week is all week in every season" {
-  text = local_times(lasting_finder(one_system("America/New_York,all week"), "UTC"), 0)
+  text = local_times(lasting_finder(one_system("America/New_York,all week"), "UTC"), 0, none)
   expect season_count(text) == 3 and text.count("\nall week  a  ") == 3
 }
 
@@ -115,5 +115,5 @@ test "a season that has both ends of a window, but not its middle, has only part
     "UTC",
     "2027-03-20",
   )
-  expect local_times(finder, 0).ends_with("2027-03-21 00:00 (UTC)\n{partial_warning}\n")
+  expect local_times(finder, 0, none).ends_with("2027-03-21 00:00 (UTC)\n{partial_warning}\n")
 }

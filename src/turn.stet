@@ -24,6 +24,7 @@ pub type Problem =
   | outside_hours(Text)
   | fractional_offset(Text)
   | outside_calendar
+  | already_begun
 
 // The years 0000 to 9999, which are all that a date can be written in.
 const calendar_start = Moment.from_seconds(-62_167_219_200)
@@ -78,7 +79,8 @@ spec fn has_due_offsets(turn: Turn, rules: Zone, dates: Dates) -> Bool {
 }
 
 // The turn may come after a clock change, so each clock is read by its zone's rules on that date.
-pub fn next(finder: Finder, window: Size) -> NextTurn {
+// `now` is none if the turn is asked for as of another day, and so can't have begun.
+pub fn next(finder: Finder, window: Size, now: Moment?) -> NextTurn {
   require window < finder.windows.size
 
   spec due = Turn.next(finder.clock, finder.windows[window])
@@ -120,7 +122,12 @@ pub fn next(finder: Finder, window: Size) -> NextTurn {
     }
   }
 
+  // Nor is anyone given the dates of a turn that has begun.
+  claim if succeeds and now is some(moment) { moment <= due.start }
+
   // Dates are refused only for a cause.
+  claim if fails Problem.already_begun { now is some(moment) and due.start < moment }
+
   claim if fails Problem.own_clock_changes {
     finder.clock.rules.offset_at(due.start).seconds != finder.clock.offset * 60
       or finder.clock.rules.offset_at(due.end - 1us).seconds != finder.clock.offset * 60
@@ -157,6 +164,8 @@ pub fn next(finder: Finder, window: Size) -> NextTurn {
     members.push(turn.row_for(system.clock))
   }
 
+  // This comes last, so that any other reason stays the same as time passes.
+  if now is some(moment) and moment > turn.start { fail Problem.already_begun }
   NextTurn { own, members }
 }
 

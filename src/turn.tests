@@ -7,7 +7,7 @@ fn dates_for(day: Str, zone_name: Str, systems: Str) -> List<Text> {
   clock = clock_on(day, zone_name)
   var finder = Finder.new(Catalog.parse("name,zone,hours\n{systems}", clock.read_at), clock)
   for id in finder.catalog.systems.ids() { finder.add(id) }
-  found = next(finder, 0)
+  found = next(finder, 0, none)
   ([found.own] + found.members).map(dates => {
     "{zone.format("%F %R", dates.start)} to {zone.format("%F %R", dates.end)}"
   })

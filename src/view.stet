@@ -183,13 +183,20 @@ fn overtaken_mark() { ui.label("!", style: styles.overtaken) }
 fn longest_mark() { ui.label(" longest", style: styles.longest) }
 
 fn send_copy(edit app: App) {
-  // The clipboard is sent the window that's selected now, for the set as it is now.
+  // The clipboard is sent the window that's selected now, for the set and the time as they are now.
   claim ScreenIo.write.calls.size == 1
   claim before ScreenIo.write(command) {
-    command == tui.copy_to_clipboard(report.local_times(old app.finder, old app.selected_window))
+    last Clock.now returned now
+      and command == tui.copy_to_clipboard(
+        report.local_times(
+          old app.finder,
+          old app.selected_window,
+          if old app.is_live { now } else { none },
+        )
+      )
   }
 
-  app.copy_selected()
+  app.copy_selected(Clock.now())
   ScreenIo.write(tui.copy_to_clipboard(app.copied))
 }
 
