@@ -33,6 +33,52 @@ test "typing a system's whole name adds that system, and not one like it" {
   expect operator.set() == [wanted]
 }
 
+// Returns the rows of the search's matches.
+fn match_rows(frame: tui.Frame) -> List<Text> {
+  screen = frame.text()
+  rows = screen.lines().filter_map(line => {
+    (left, right) = line.cut_text("││")
+    if right is none { none } else { Text(left.trim_prefix("│").trim()) }
+  })
+
+  rows[1..].filter(row => not row.is_empty())
+}
+
+fn operator_with(names: [Str]) -> Operator {
+  rows = names.map(name => "\n{name},UTC,Mon 01:00-02:00; Sat 01:00-04:00")
+  Operator.new(catalog: "name,zone,hours{rows.join("")}")
+}
+
+test "a whole name that's in the set is listed first, and Enter on it only clears the search" {
+  var operator = operator_with(["db", "db-replica"])
+  expect match_rows(operator.press("db\rdb")) == ["db (in the set)", "db-replica"]
+  expect match_rows(operator.press("\r")) == ["db-replica"]
+  expect operator.app.typed.is_empty() and operator.set() == ["db"]
+  _ = operator.press("db{down}\r")
+  expect operator.set() == ["db", "db-replica"]
+}
+
+test "a whole name in another case is listed first" {
+  var operator = operator_with(["db", "DB-replica"])
+  expect match_rows(operator.press("DB")) == ["db", "DB-replica"]
+  _ = operator.press("\r")
+  expect operator.set() == ["db"]
+  _ = operator.press("DB\r")
+  expect operator.set() == ["db"] and operator.app.typed.is_empty()
+}
+
+test "entering a name that's in the set leaves the window and the system that I selected" {
+  var operator = operator_with(["db", "mail", "db-replica"])
+  before = operator.press("db\rmail\r\t{up}\t{up}\t")
+  expect operator.press("db\r").runs() == before.runs()
+  expect operator.app.selected_window == 0 and operator.app.selected_member == 0
+}
+
+test "a whole name can be added again once its system is removed" {
+  var operator = operator_with(["db", "db-replica"])
+  expect match_rows(operator.press("db\rdb{shift_tab}{delete}")) == ["db", "db-replica"]
+}
+
 test "the arrows choose another match, until more is typed" {
   expect set_after("bil{down}\r") == ["billing-web"]
   expect set_after("bil{down}l\r") == ["billing-db"]
