@@ -3,7 +3,7 @@
 import codec
 import screen_io { ScreenIo }
 import extra/term_ui as ui
-import ./operator { Operator, delete, down, escape, single_spaced, strip_of, up, window_rows }
+import ./operator { Operator, delete, down, single_spaced, strip_of, up, window_rows }
 
 // The model counts in quarters of an hour, which is as fine as these zones need.
 const quarters_per_week = 7 * 96
@@ -152,7 +152,7 @@ fn take_step(step: Step, edit model: Model, edit operator: Operator) {
     :add(name) => {
       if not model.set.has(name) { model.change_set(model.set + [name]) }
       _ = operator.press("{name.name}\r")
-      _ = operator.press(escape)  // A name that's in the set matches nothing, and stays typed.
+      expect operator.app.typed.is_empty()
     }
     :remove(name) => if model.set.find(name) is some(position) {
       model.change_set(model.set.filter(other => other != name))

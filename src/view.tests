@@ -1,3 +1,4 @@
+import unicode
 import ./operator {
   Operator, delete, down, escape, paste, shift_tab, single_spaced, strip_of, up, window_rows,
 }
@@ -77,6 +78,49 @@ test "entering a name that's in the set leaves the window and the system that I 
 test "a whole name can be added again once its system is removed" {
   var operator = operator_with(["db", "db-replica"])
   expect match_rows(operator.press("db\rdb{shift_tab}{delete}")) == ["db", "db-replica"]
+}
+
+// With so few pieces, names often match each other.
+table Piece | letters: Str {
+  small     | "d"
+  capital   | "D"
+  accented  | "é"
+  sharp     | "ß"
+  space     | " "
+  dash      | "-"
+}
+
+data Listed { pieces: [Piece; 2], is_short: Bool, is_in_set: Bool }
+
+test "a whole name and Enter add no other system, whatever its case, the set and the focus" (
+  drawn: [Listed; 5],
+  is_pasted: Bool,
+  tabs: [Bool; 2],
+) {
+  var names = Map<Text, (Text, Bool)>()
+  for listed in drawn {
+    letters = listed.pieces.map(piece => piece.letters)
+    name = Text("d{letters.first_items(if listed.is_short { 1 } else { 2 }).join("")}".trim())
+    names[unicode.name_key(name)] = (name, listed.is_in_set)
+  }
+
+  systems = names.values()
+  var operator = operator_with(systems.map(system => system.0[..]))
+
+  // The set is chosen with the arrows alone, from the end of the list.
+  for at, (_, is_in_set) in reverse systems {
+    if is_in_set { _ = operator.press("{down.repeat(at)}\r") }
+  }
+
+  for (name, _) in systems {
+    for typed in [unicode.upper(name), unicode.lower(name), name] {
+      var wanted = operator.set()
+      wanted.push_unique(name)
+      moves = "\t".repeat(tabs.count(is_pressed => is_pressed))
+      _ = operator.press("{moves}{if is_pasted { paste(typed) } else { typed }}\r")
+      expect operator.set() == wanted and operator.app.typed.is_empty()
+    }
+  }
 }
 
 test "the arrows choose another match, until more is typed" {
