@@ -23,6 +23,7 @@
 16. A lasting table warns me if a clock change comes partway through my window.
 17. On the night of a clock change, a dated row can be read only one way.
 18. Without `--on`, a new copy never gives the dates of a turn that has already begun.
+19. Typing a system's whole name and pressing Enter never adds a different system.
 
 ## Other rules
 - The systems come from a CSV file that's named on the command line.
@@ -40,7 +41,8 @@
 - After a system is removed, the one below it is highlighted, or the one above if it was the last.
 - A long name is cut short unless it's highlighted. On a screen of 44 by 24 or more, each window's times, length and marks are shown in full, on two lines if need be, and so is what `!` means. The set may be out of sight under 17 rows at 80 columns, and under about 21 rows at 44.
 - The screen says what `!` means while any window is overtaken, even one that's scrolled out of sight. Those marks follow the set, and have no say in the windows, their order, the longest or the selection.
-- The search leaves out systems that are already in the set. It ignores case unless a capital is typed. A match whose whole name was typed comes first. With nothing typed, it lists the catalog in order.
+- Apart from a system whose whole name was typed, the search leaves out those that are already in the set, and ignores case only if no capital is typed. With nothing typed, it lists the catalog in order.
+- A whole name's case is ignored by Unicode's default rules, so `I` is the capital of `i`, and not of the Turkish `ı`. Spaces at its ends don't count, but accents do.
 - In the plain view, the line that says until when the windows hold turns red if that's within seven days.
 - The clocks are read once, at the start. So a window that began even a second earlier is under way, and no `!` comes or goes as time passes. The time of a copy only decides whether its turn has begun, and any other reason for having no dates comes first. The set isn't saved.
 - One bad row refuses the whole catalog, with its line number. So does a catalog with no systems. Other columns are ignored, but no two columns can have the same heading.

@@ -56,6 +56,8 @@ When a clock goes back, it runs through the same times twice. If the turn overla
 | Ctrl-T | Switches between the plain view and the lasting view, wherever the focus is. |
 | Ctrl-Q | Quits, and prints the last window that you copied. |
 
+A system whose whole name you've typed, in any case, is listed first. If it's in the set already, it's listed as `db (in the set)`, and Enter on it only clears the search.
+
 Copying needs a terminal that lets programs set the clipboard (OSC 52). Some terminals drop a very large copy without a word, and keep the old clipboard. The text is shown on the screen as well, and the last copy is printed on quitting.
 
 ## The lasting view

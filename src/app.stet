@@ -15,7 +15,8 @@ pub type App {
   // Whether the clocks were read at the real time, and not on a day that --on gave.
   pub readonly is_live: Bool,
   pub typed: Text = "",
-  // The systems that match `typed` and aren't in the set yet, with the best first.
+  // The systems that match `typed`, with the best first. One that's in the set is left out, unless
+  // `typed` is its whole name.
   pub readonly matches: List<Id<System>> = [],
   // The highlighted row of each list, which is 0 if the list is empty.
   pub selected_match: Size = 0,
@@ -44,15 +45,18 @@ pub fn App.new(take finder: Finder, take outlook: Outlook, is_live: Bool) -> App
 // Call this whenever `typed` has changed.
 pub fn App.search(edit self) {
   claim every id in @matches {
-    @finder.catalog.systems.has(id) and not @finder.chosen.has(id)
+    @finder.catalog.systems.has(id)
+      and (not @finder.chosen.has(id) or @finder.catalog.named(@typed) == id)
   }
 
   chosen = Set.of(@finder.chosen)
-  @matches = @finder.catalog.search(@typed).filter(id => not chosen.has(id))
+  named = @finder.catalog.named(@typed)
+  @matches = @finder.catalog.search(@typed).filter(id => id == named or not chosen.has(id))
   @selected_match = 0
 }
 
-// If nothing matches, the typed letters stay, to be corrected.
+// If nothing matches, the typed letters stay, to be corrected. If the match is in the set already,
+// this only clears them.
 pub fn App.add_selected(edit self) {
   // The highlighted match is in the set afterwards, and nothing else has come or gone.
   claim every id: Id<System> {
@@ -61,9 +65,12 @@ pub fn App.add_selected(edit self) {
   }
 
   if @matches.is_empty() { return }
-  @finder.add(@matches[@selected_match])
-  @selected_member = @finder.chosen.size - 1
+  id = @matches[@selected_match]
   @typed.clear()
+  if @finder.chosen.has(id) { return @search() }
+
+  @finder.add(id)
+  @selected_member = @finder.chosen.size - 1
   @after_set_change()
 }
 

@@ -139,12 +139,18 @@ pub fn Catalog.clocks(self) -> List<ZoneClock> {
   Map.of(@systems.values, system => (system.clock.name, system.clock)).values()
 }
 
-// Returns the systems whose names have the typed letters in order, with the best match first.
+// Returns the system whose whole name this is, in any case.
+pub fn Catalog.named(self, typed: Str) -> Id<System>? {
+  @ids_by_name_key.get(unicode.name_key(typed))
+}
+
+// Returns the system that's named in full, and then those whose names have the typed letters in
+// order, with the best match first.
 pub fn Catalog.search(self, typed: Str) -> List<Id<System>> {
   ranked = fuzzy.query(typed).best_match_indexes(@names, @names.size).map(at => @systems.id_at(at))
 
   // The ranking ignores accents and the order of words, so it can put another system above the one
-  // that was named in full. This sort is stable, and moves just that one to the front.
-  named = @ids_by_name_key.get(unicode.name_key(typed)) else return ranked
-  ranked.sorted_by(id => id != named)
+  // that was named. It leaves that one out if a capital was typed that its name lacks.
+  named = @named(typed) else return ranked
+  [named] + ranked.filter(id => id != named)
 }

@@ -90,8 +90,8 @@ test "a search ranks the names that have the letters in order" {
   expect found("zz").is_empty()
 }
 
-test "a search ignores case unless a capital is typed" {
-  expect found("DB").is_empty()
+test "a search ignores case unless a capital is typed, and always for a whole name" {
+  expect found("DB") == ["db"] and found("MAIL").is_empty()
   catalog = parse_rows("mail,UTC,never\nMain,UTC,never")
   expect catalog.search("mai").size == 2
   expect catalog.search("Mai").map(id => catalog.systems.at(id).name) == ["Main"]

@@ -104,13 +104,25 @@ fn match_list(edit app: App) {
   if app.matches.is_empty() { return hint("No system outside the set matches.") }
 
   query = fuzzy.query(app.typed)
+  named = app.finder.catalog.named(app.typed)
   has_focus = ui.has_focus("search")
   count = app.matches.size
   app.selected_match = ui.list("matches", count, app.selected_match, takes_focus: false, row => {
-    name = app.finder.catalog.systems.at(app.matches[row]).name
+    id = app.matches[row]
+    name = app.finder.catalog.systems.at(id).name
+
+    // All of a whole name matches, whichever case it was typed in.
+    var parts = if id == named {
+      highlight(name, fuzzy.query(name))
+    } else {
+      highlight(name, query)
+    }
+
+    if app.finder.chosen.has(id) { parts.push(tui.Run { text: " (in the set)" }) }
+
     is_selected = row == app.selected_match
     ui.column(style: styles.list_row(is_selected, has_focus), () => {
-      ui.styled_text(highlight(name, query), wraps: is_selected)
+      ui.styled_text(parts, wraps: is_selected)
     })
   })
 }

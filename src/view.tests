@@ -145,6 +145,8 @@ test "letters that match nothing add nothing, and Esc clears them" {
 test "the matched letters are highlighted" {
   expect text_in_style(screen_after("ordq"), style => style.color is :cyan and style.underline)
     == "ordq"
+  expect text_in_style(screen_after("PAYROLL"), style => style.color is :cyan and style.underline)
+    == "payroll"
   expect highlight("café-db", fuzzy.query("ed")).map(run => run.text) == ["caf", "é", "-", "d", "b"]
 }
 
@@ -276,6 +278,12 @@ test "whatever Enter or Delete would act on is shown in full" (width: Width, len
   for at, name in operator.set().reversed() {
     expect_highlighted(operator.press(if at > 0 { up } else { "\t" }), name)
   }
+}
+
+test "a long name is shown in full with its note that it's in the set, from 44 by 24 up" {
+  name = "x".repeat(60)
+  var operator = Operator.new((each(44..=80), 24), catalog: "name,zone,hours\n{name},UTC,never")
+  expect_highlighted(operator.press("\r{paste(name)}"), "{name} (in the set)")
 }
 
 test "the selected system's name is in reverse, but not its strip" {
