@@ -1,5 +1,6 @@
 // The state of the interface, and what the operator can do to it.
 import idmap { Id }
+import unicode
 import ./catalog { System }
 import ./finder { Finder }
 import ./period { Period }
@@ -47,6 +48,13 @@ pub fn App.search(edit self) {
   claim every id in @matches {
     @finder.catalog.systems.has(id)
       and (not @finder.chosen.has(id) or @finder.catalog.named(@typed) == id)
+  }
+
+  // A system whose whole name is typed is the highlighted match, even if it's in the set.
+  claim every at, system in @finder.catalog.systems.values {
+    if unicode.name_key(system.name) == unicode.name_key(@typed) {
+      @matches.get(@selected_match) == @finder.catalog.systems.id_at(at)
+    }
   }
 
   chosen = Set.of(@finder.chosen)

@@ -20,6 +20,11 @@ pub type Catalog {
   claim @names.size == @systems.size()
   // So the system that a search gives is the one whose name matched.
   claim every at, name in @names { name == @systems.values[at].name }
+  claim every _, id in @ids_by_name_key { @systems.has(id) }
+  // Each system is found by its own name, so no two names differ only in case.
+  claim every at, system in @systems.values {
+    @ids_by_name_key.get(unicode.name_key(system.name)) == @systems.id_at(at)
+  }
 
 pub type Problem =
   | missing_column(Text)
@@ -73,26 +78,30 @@ pub fn Catalog.parse(text: Str, moment: Moment) -> Catalog {
   }
 
   var systems = IdMap.new<System>(), lines_by_name = Map<Text, Size>()
-  var clocks_by_zone = Map<Text, ZoneClock>()
+  var ids_by_name_key = Map<Text, Id<System>>(), clocks_by_zone = Map<Text, ZoneClock>()
   while rows.next() {
     invariant every system in systems.values { is_set_at(system.clock, moment) }
+    invariant every _, id in ids_by_name_key { systems.has(id) }
+    invariant every at, system in systems.values {
+      ids_by_name_key.get(unicode.name_key(system.name)) == systems.id_at(at)
+    }
 
     line = rows.line
     system = parse_system(rows, moment, edit clocks_by_zone) catch Problem(problem) {
       fail Invalid { line, problem }
     }
 
-    first_line = lines_by_name.get_or_insert(unicode.name_key(system.name), line)
-    if first_line != line { fail Invalid { line, problem: :repeated_name(first_line) } }
-    _ = systems.add(system)
+    key = unicode.name_key(system.name)
+    if ids_by_name_key.has(key) {
+      fail Invalid { line, problem: :repeated_name(lines_by_name[key]) }
+    }
+
+    lines_by_name[key] = line
+    ids_by_name_key[key] = systems.add(system)
   }
 
   if systems.size() == 0 { fail Invalid { line: header_line, problem: :no_systems } }
-  Catalog {
-    names: systems.values.map(system => system.name),
-    ids_by_name_key: Map.of(systems.ids(), id => (unicode.name_key(systems.at(id).name), id)),
-    systems,
-  }
+  Catalog { names: systems.values.map(system => system.name), ids_by_name_key, systems }
 }
 
 // Loading a zone is slow, so `clocks_by_zone` keeps those that earlier rows named.
@@ -147,6 +156,9 @@ pub fn Catalog.named(self, typed: Str) -> Id<System>? {
 // Returns the system that's named in full, and then those whose names have the typed letters in
 // order, with the best match first.
 pub fn Catalog.search(self, typed: Str) -> List<Id<System>> {
+  claim every id in result { @systems.has(id) }
+  claim if @named(typed) is some(id) { result.first() == id }
+
   ranked = fuzzy.query(typed).best_match_indexes(@names, @names.size).map(at => @systems.id_at(at))
 
   // The ranking ignores accents and the order of words, so it can put another system above the one
