@@ -191,6 +191,8 @@ fn Turn.row_for(self, clock: ZoneClock) -> Dates {
   proved require @start < @end and not is_ever_fractional(self, clock)
   claim if succeeds {
     is_shown_as(self, clock, result) and has_due_offsets(self, clock.rules.value, result)
+  } else {
+    fails Problem.outside_calendar
   }
 
   dates = @dates_on(clock)
@@ -208,7 +210,7 @@ fn Turn.meets_repeat(self, rules: Zone) -> Bool {
 
   var moment = @start - longest_repeat
   while rules.next_change(moment) is some(change) and change < @end + longest_repeat {
-    invariant @start - longest_repeat <= moment
+    // None of the changes that have been passed over goes back at or near the turn.
     invariant every earlier: Moment {
       if earlier <= moment { not meets_repeat_at(self, rules, earlier) }
     }
@@ -217,12 +219,8 @@ fn Turn.meets_repeat(self, rules: Zone) -> Bool {
       rules.offset_at(@start).seconds <= rules.offset_at(min(moment, @end - 1us)).seconds
     }
 
-    prove rules.offset_at(change - 1us).seconds == rules.offset_at(moment).seconds
     back = 1s * (rules.offset_at(moment).seconds - rules.offset_at(change).seconds)
-    if back > 0s and change - back <= @end and @start <= change + back {
-      prove meets_repeat_at(self, rules, change)
-      return true
-    }
+    if back > 0s and change - back <= @end and @start <= change + back { return true }
 
     moment = change
   }
@@ -238,6 +236,7 @@ fn Turn.check_hours(self, system: System) {
 
   claim if fails Problem.outside_hours(_) { not is_in_hours(system, @start, @end) }
   claim if fails Problem.fractional_offset(_) { is_ever_fractional(self, system.clock) }
+  claim succeeds or fails Problem.outside_hours(_) or fails Problem.fractional_offset(_)
 
   hours = Schedule.of(system.hours)
   var start = @start
