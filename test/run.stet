@@ -57,6 +57,11 @@ fn run_large_catalog() {
     wait_for(terminal, edit screen, "system-{number}         █")
   }
 
+  terminal.add("SYSTEM-99980".bytes)
+  wait_for(terminal, edit screen, "system-99980 (in the set)")
+  terminal.add("\r".bytes)
+  wait_for(terminal, edit screen, "Type part of a name")
+
   wait_for(terminal, edit screen, "Sun 21:00-Mon 03:00")
   terminal.add("ma\r".bytes)
   wait_for(terminal, edit screen, "Sun 22:00-Mon 02:00")
