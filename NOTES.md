@@ -1,8 +1,7 @@
 # Notes
 
 ## Open questions about the spec
-1. Should a copy have dates even if a clock change puts the next turn outside a system's hours? On 2027-03-13, the sample's Sun 22:00-Mon 02:00 (UTC) next falls at 18:00 to 22:00 in New York, and auth-gateway's hours end at 21:00. The true row would break rule 6, and 17:00 to 21:00 would break rule 14. For now that copy has no dates, and says why. An overtaken window that every system still allows keeps its dates.
-2. What should the "Next turn" line say if my own clock is changed before the turn ends? In Berlin on 2027-03-27, Sun 11:00-Sun 13:00 (UTC+01:00) next falls at 12:00 to 14:00 on my clock. That isn't the window that I chose, or the offset in the heading, and 11:00 on my clock isn't the same time as the rows. For now that copy has no dates either, and says why.
+None.
 
 ## Rules that must always hold
 1. I'm never shown a minute as shared unless every system in my set allows it.

@@ -109,7 +109,7 @@ A stretch that ends earlier on the day that it starts, such as `Sat 22:00-Sat 02
 Times are on the 24-hour clock. `Sat 9:00-5:00` could be an office day, so hours are refused if they start before 13:00 and run past midnight to a one-digit hour from 1 to 9, with no day named for the end. Write `Sat 09:00-17:00`, or for overnight, `Sat 09:00-05:00`. **All other hours are taken as 24-hour,** so `Sat 2:00-4:00` is in the night, and `Sat 11:00-10:00` is 23 hours.
 
 ## What's proved
-The proofs take each zone's rules, and each system's name, zone and hours, as given. Reading the catalog is only tested, apart from one rule: once its days and times are read, a stretch with the same day at both ends never runs past that day.
+The proofs take each zone's rules, and each system's name, zone and hours, as given. Reading the catalog is only tested, including the refusal of 12-hour times, apart from two rules: no two names differ only in case, and once its days and times are read, a stretch with the same day at both ends never runs past that day.
 
 **The plain windows,** with every clock as it was read:
 - A minute is in a window exactly when the set isn't empty and every system in it allows that minute.
@@ -138,29 +138,34 @@ Finding the machine's zone and comparing its rules with the built-in ones are on
 - A row in the list of windows gets the "longest" mark exactly if its window is the first of the longest, and a `!` exactly if its window is overtaken.
 - The Shared, Longest and Selected strips are drawn from just the minutes that their titles say. A system's strip is drawn from its own hours in your zone, or in the lasting view, from what it allows throughout.
 - A cell is solid exactly if all of its minutes are in the strip, and shaded exactly if only some are.
+- When the search is run on a system's whole name, in any case, that system is the selected match. No other match is in the set.
 - Adding or removing changes the set by the selected system alone, and a change to the set selects the longest window.
 - Switching views keeps the set and the search, and selects the longest window.
 
-These are about what the terminal library is asked to draw. That every row and strip does appear, where it lands under the day names, which row is highlighted, the line that says what `!` means, the pointer to Ctrl-T, the search, scrolling, and what each key does are only tested. That a selected row exists is checked at run time.
+These are about what the terminal library is asked to draw. That every row and strip does appear, where it lands under the day names, which row is highlighted, the line that says what `!` means, the pointer to Ctrl-T, that the search is run after each letter, its other matches and their order, the `(in the set)` note, scrolling, and what each key does are only tested. That a selected row exists is checked at run time.
 
 **The copy:**
-- Each copy sends the clipboard one text, made afresh from the selected window and the set as they are then. Nothing else on the screen writes to the clipboard.
+- Each copy sends the clipboard one text, made afresh from the selected window, the set and, without `--on`, the time, as they are then. Nothing else on the screen writes to the clipboard.
 - Under a plain copy's "Valid" line is the warning if the window is overtaken, and a blank line if it isn't.
 - Each table has a row for each system, with that window in the system's local time beside its name.
 - That local time is the same stretch of time as the window, and lies within the system's hours. A plain table is sure to be right only until the next clock change, and a lasting one all through its season.
 - The seasons leave out no moment of the period, and each but the last ends at a clock change. A table is made only for a season in which your clock shows all of the window.
+- The changes that are found to cut a season's turns are just those at its two ends that come after the start of a turn and before its end, on your clock as it's set in that season. The period's own ends and `all week` have none. Putting their warnings under the table is only tested.
 
 **The dates** at the end of a plain copy:
 - The "Next turn" line has the start and the end of the selected window's next turn, on your clock.
-- Each system has a row with that start and end on its own clock, and its hours allow the whole turn. A row has no offset, so **in an hour that its clock repeats, it doesn't say which of the two times is meant.** A turn that ends just as a clock changes has its end by the old time.
+- Each system has a row with that start and end on its own clock, and its hours allow the whole turn. A turn that ends just as a clock changes has its end by the old time.
+- A row has offsets exactly if the turn overlaps or touches either run through times that its clock repeats. They make its times the turn's own start and end, and a row without them never looks shorter than the turn. That a row without them can be read only one way is only tested.
+- Without `--on`, a copy has no dates if the machine's clock is past the turn's start as you copy.
 - `all week` has no dates. Any other window has them, unless:
+  - without `--on`, the turn has begun
   - your clock is changed before the turn ends
   - a system doesn't allow all of the turn
   - a system's zone isn't a whole number of minutes from UTC during the turn
   - the turn is outside the years 0000 to 9999, or within eight days of either end of them.
 
-The rest of a copy is only tested: that each table and season does appear, the headings, the zone labels, the "No dates" line, the order of the dated rows, the layout, writing times and dates as text, and printing the copy when you quit. Nothing can check that your terminal took the text.
+The rest of a copy is only tested: that each table and season does appear, the headings, the zone labels, which reason a "No dates" line gives and its wording, the order of the dated rows, the layout, writing times, dates and offsets as text, and printing the copy when you quit. Nothing can check that your terminal took the text.
 
-The tests compare the windows with one slow model, and the screen and the clipboard with another, through generated sessions in zones far from UTC. A third steps through real dates around clock changes, to check the marks, the warning and the dates. A fourth steps through every minute of a period, to check the lasting windows, strips and copies. They also run the built program on 100,000 systems, and with 200 in a lasting set.
+The tests compare the windows with one slow model, and the screen and the clipboard with another, through generated sessions in zones far from UTC. A third steps through real dates around clock changes, to check the marks, the warning and the dates. A fourth steps through every minute of a period, to check the lasting windows, strips, copies and warnings. Dated rows are read back as a team would read them, around clock changes of half an hour to a day. The tests also run the built program on 100,000 systems, and with 200 in a lasting set.
 
 Zone rules are built into the program, apart from the machine's own, so rebuild it with a newer toolchain when a country changes its rules. If the catalog has a system in the machine's zone, and the two sets of rules put that zone at different times, the program says so and doesn't start without `--zone`. If they only differ later in the period, it's just the lasting view that's refused.

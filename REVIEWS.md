@@ -1,4 +1,5 @@
 # Reviews
+Items 1, 2 and 4 of the first review, and 1, 3 and 6 of the second, have since been fixed. The owner has left the others as they are.
 
 ## 2027-01-07, at 23c0a85
 **I found no bug.** I tried these on the built program, through a terminal:
