@@ -4,29 +4,20 @@
 None.
 
 ## Rules that must always hold
-1. I'm never shown a minute as shared unless every system in my set allows it.
-2. A window that crosses Sunday midnight is one window, not two.
+1. A minute is shown as shared exactly when every system in my set allows it. In the lasting view, that means every time that my clock shows it in the period, by each system's own clock on that date.
+2. In either view, each window is as long as it can be, and none touches or overlaps another. One that crosses Sunday midnight is one window, not two.
 3. Seeing a system's hours in another zone never gains or loses it a minute. The lasting view then leaves out those that it doesn't allow throughout.
-4. No shared minute is missed: each window is as long as it can be, and none touches or overlaps another.
-5. The window that's marked as the longest is the longest.
-6. The local times that I copy out are the window that I chose, and lie within each system's own hours.
-7. Every system in my set is in the catalog, and is in the set only once.
-8. A stretch that names the same day at both ends is never read as running into the next week.
-9. In the plain view, a window is marked with `!`, and its copy carries the warning, exactly when it's overtaken, as README.md defines that. In the lasting view, none is.
-10. If a window has no `!`, every system in my set really allows every minute of its next turn, by that system's own clock on that date.
-11. A minute is in a lasting window exactly when, every time that my clock shows it in the period, every system in my set allows it by its own clock on that date.
-12. Lasting windows are as long as they can be, never touch or overlap, and aren't split at Sunday midnight.
-13. Every local time in a lasting copy is the window that I chose, by that season's clocks, and lies within that system's hours.
-14. Each dated row is the same stretch of time as the "Next turn" line, by that system's own clock on that date, and that's the next turn of the window that I chose.
-15. The dates only add lines to the end of a plain copy. Every other line is as it would be without them.
-16. A lasting table warns me if a clock change comes partway through my window.
-17. On the night of a clock change, a dated row can be read only one way.
-18. Without `--on`, a new copy never gives the dates of a turn that has already begun.
-19. Typing a system's whole name and pressing Enter never adds a different system.
+4. The window that's marked as the longest is the longest.
+5. Every local time that I copy out is the window that I chose, and lies within that system's own hours. In a lasting copy, that's by its season's clocks.
+6. Each dated row is the same stretch of time as the "Next turn" line, by that system's own clock on that date, and that's the next turn of the window that I chose. It can be read only one way, even on the night of a clock change.
+7. Without `--on`, a new copy never gives the dates of a turn that has already begun.
+8. A plain window has a `!`, and its copy has the warning, exactly when it's overtaken, as README.md defines that. If it has none, every system in my set really allows every minute of its next turn, by that system's own clock on that date. No lasting window has one.
+9. A lasting table warns me if a clock change comes partway through my window.
+10. Every system in my set is in the catalog, and is in the set only once.
+11. Typing a system's whole name and pressing Enter never adds a different system.
+12. A stretch that names the same day at both ends is never read as running into the next week.
 
 ## Other rules
-- The systems come from a CSV file that's named on the command line.
-- The plain view shows one week, with every zone's offset taken at one moment. The screen says until when that holds: the next clock change in the operator's zone or in that of a system in the set.
 - The period's first day is the date on my clock when the clocks are read. The minute that's under way then counts as shown, and the last day ends when the next one first starts.
 - The lasting view's week is titled with my zone's name, without an offset.
 - Ctrl-T also works while a copy is shown, and closes it. Up and Down scroll only a lasting copy. Page Up and Page Down scroll either kind.
