@@ -1,6 +1,6 @@
-import ./samples { summer, winter }
+import ./samples { catalog_text, summer, winter }
 
-fn parse_rows(rows: Str) -> Catalog { Catalog.parse("name,zone,hours\n{rows}", winter()) }
+fn parse_rows(rows: Str) -> Catalog { Catalog.parse(catalog_text(rows), winter()) }
 
 fn found(typed: Str) -> List<Text> {
   catalog =

@@ -1,9 +1,8 @@
 // Reads a system's dated row back as its team would, for turns around real clock changes.
-import tzdata
 import zone { Zone }
 import ./hours
 import ./operator { Operator }
-import ./samples { moment }
+import ./samples { moment, rules_of }
 import ./week { Span }
 
 // Each zone's two changes after that day go one each way, or in Kwajalein, back by 23 hours and
@@ -22,7 +21,7 @@ table Place | zone_name: Str        | day: Str {
 data Change { rules: Zone, at: Moment }
 
 fn Place.change(self, is_second: Bool) -> Change {
-  rules = tzdata.load(@zone_name) else panic("that's a zone")
+  rules = rules_of(@zone_name)
   first = rules.next_change(moment("{@day}T00:00:00Z")) else panic("it changes")
   at = if is_second { rules.next_change(first) else panic("it changes again") } else { first }
   Change { rules, at }
@@ -49,8 +48,8 @@ fn Change.meanings(self, written: Str) -> List<Moment> {
 fn dated_row(place: Place, now: Moment, start: Moment, end: Moment) -> Text {
   minute = week.wrap((start - moment("2027-01-04T00:00:00Z")) / 1m)
   allowed = hours.format_span(Span { start: minute, length: (end - start) / 1m })
-  catalog = "name,zone,hours\na,UTC,{allowed}\nb,{place.zone_name},all week"
-  var operator = Operator.new(now: now, catalog: catalog)
+  systems = "a,UTC,{allowed}\nb,{place.zone_name},all week"
+  var operator = Operator.new(now: now, systems: systems)
   _ = operator.press("\r\r\t\r")
   operator.app.copied.lines().last()?.strip_suffix("  b") else panic("it has no dates")
 }

@@ -1,32 +1,24 @@
-import tzdata
 import ./hours
-import ./samples { clock_on, date, summer, winter }
-
-// Returns a finder whose set has every one of these rows.
-fn finder_with(rows: [Str], zone_name: Str = "UTC", moment: Moment = winter()) -> Finder {
-  catalog = Catalog.parse("name,zone,hours\n{rows.join("\n")}", moment)
-  rules = tzdata.load(zone_name) else panic("{zone_name} isn't a zone")
-  var finder = Finder.new(catalog, ZoneClock.at(moment, zone_name, rules))
-  for id in catalog.systems.ids() { finder.add(id) }
-  finder
-}
+import ./samples { clock_at, clock_on, date, finder_with, minute_of_week, rules_of, summer, winter }
 
 fn Finder.window_texts(self) -> List<Text> { @windows.map(window => hours.format_span(window)) }
 
 const tokyo = "tokyo,Asia/Tokyo,Mon 06:00-12:00"
 const new_york = "new-york,America/New_York,Sun 17:00-21:00"
+const both = "{tokyo}\n{new_york}"
 
 test "hours on different days meet in one window across Sunday midnight" {
-  expect finder_with([tokyo, new_york]).window_texts() == ["Sun 22:00-Mon 02:00"]
-  expect finder_with([tokyo, new_york], "Asia/Kolkata").window_texts() == ["Mon 03:30-Mon 07:30"]
+  expect finder_with(both).window_texts() == ["Sun 22:00-Mon 02:00"]
+  expect finder_with(both, clock_at(winter(), "Asia/Kolkata")).window_texts()
+    == ["Mon 03:30-Mon 07:30"]
 }
 
 test "daylight saving moves the window" {
-  expect finder_with([tokyo, new_york], "UTC", summer()).window_texts() == ["Sun 21:00-Mon 01:00"]
+  expect finder_with(both, clock_at(summer(), "UTC")).window_texts() == ["Sun 21:00-Mon 01:00"]
 }
 
 test "hours that only touch share nothing" {
-  expect finder_with(["a,UTC,Sun 22:00-24:00", "b,UTC,Mon 00:00-02:00"]).windows.is_empty()
+  expect finder_with("a,UTC,Sun 22:00-24:00\nb,UTC,Mon 00:00-02:00").windows.is_empty()
 }
 
 test "hours may go overnight, end later on their own day, or take most of a week" {
@@ -37,11 +29,11 @@ test "hours may go overnight, end later on their own day, or take most of a week
     ("Sat 22:00-Fri 02:00", 124),
     ("Sat 22:00-Mon 00:00; Mon 00:00-Sat 02:00", 148),
   )
-  expect finder_with(["a,UTC,{allowed}"]).windows.map(window => window.length) == [length * 60]
+  expect finder_with("a,UTC,{allowed}").windows.map(window => window.length) == [length * 60]
 }
 
 test "removing a system widens the windows, and an empty set has none" {
-  var finder = finder_with([tokyo, new_york])
+  var finder = finder_with(both)
   finder.remove(1)
   expect finder.window_texts() == ["Sun 21:00-Mon 03:00"]
   finder.remove(0)
@@ -49,7 +41,7 @@ test "removing a system widens the windows, and an empty set has none" {
 }
 
 test "a system is added only once" {
-  var finder = finder_with([tokyo])
+  var finder = finder_with(tokyo)
   finder.add(finder.chosen[0])
   expect finder.chosen.size == 1
 }
@@ -57,10 +49,11 @@ test "a system is added only once" {
 test "the windows hold until the first change of a system's clock or the operator's" {
   in_new_york = samples.moment("2027-03-14T07:00:00Z")
   in_berlin = samples.moment("2027-03-28T01:00:00Z")
-  expect finder_with([tokyo]).next_clock_change() is none
-  expect finder_with([tokyo], "Europe/Berlin").next_clock_change() == (in_berlin, "Europe/Berlin")
-  expect finder_with([tokyo, new_york], "Europe/Berlin").next_clock_change()
-    == (in_new_york, "America/New_York")
+  expect finder_with(tokyo).next_clock_change() is none
+
+  berlin = clock_at(winter(), "Europe/Berlin")
+  expect finder_with(tokyo, berlin).next_clock_change() == (in_berlin, "Europe/Berlin")
+  expect finder_with(both, berlin).next_clock_change() == (in_new_york, "America/New_York")
 }
 
 fn lasting_windows(
@@ -69,13 +62,13 @@ fn lasting_windows(
   on: Str = "2027-01-07",
   until: Str = "2027-12-31",
 ) -> List<Text> {
-  var finder = finder_with(["a,{row}"], zone_name, clock_on(on, zone_name).read_at)
+  var finder = finder_with("a,{row}", clock_on(on, zone_name))
   finder.set_period(Period.new(finder.clock, date(until)))
   finder.window_texts()
 }
 
 test "lasting windows follow the set, and the plain ones come back" {
-  var finder = finder_with([tokyo, new_york])
+  var finder = finder_with(both)
   finder.set_period(Period.new(finder.clock))
   expect finder.window_texts() == ["Sun 22:00-Mon 01:00"]
   finder.remove(1)
@@ -126,16 +119,14 @@ test "a whole day that's skipped moves the week" {
 // This asks the zones' own rules about real moments, so it shares no arithmetic with the finder.
 test "the last week before a clock change still has just the shared minutes" {
   start = samples.moment("2027-03-07T07:00:00Z")
-  finder = finder_with([tokyo, new_york], "Europe/Berlin")
-  [japan, america, germany] = ["Asia/Tokyo", "America/New_York", "Europe/Berlin"].filter_map(
-    name => tzdata.load(name)
-  ) else panic("those are zones")
+  finder = finder_with(both, clock_at(winter(), "Europe/Berlin"))
+  (japan, america) = (rules_of("Asia/Tokyo"), rules_of("America/New_York"))
+  germany = rules_of("Europe/Berlin")
   for step in 0..minutes_per_week {
     now = start + 1m * step
     is_allowed_now = "1 06:00" <= japan.format("%u %R", now) < "1 12:00"
       and "7 17:00" <= america.format("%u %R", now) < "7 21:00"
-    wall = germany.to_local(now)
-    minute = (wall.date.weekday() - 1) * 1440 + wall.time.hour * 60 + wall.time.minute
+    minute = minute_of_week(germany.to_local(now))
     expect finder.windows.any(window => window.covers(minute)) == is_allowed_now
   }
 }
@@ -199,7 +190,7 @@ test "the windows agree with a slow model, from a catalog's text" (
     rows.push("system {at},{sample.place.zone_name},{text}")
   }
 
-  var finder = finder_with(rows.map(row => row[..]), operator.zone_name)
+  var finder = finder_with(rows.join("\n"), clock_at(winter(), operator.zone_name))
   for removed in 0..3 {
     expect finder.windows == model_windows(systems[removed..], operator)
     finder.remove(0)

@@ -2,10 +2,9 @@
 // the period and asks each zone's own rules what its clock shows. The model is written from the
 // ticket, and calls none of the program's code.
 import time
-import tzdata
 import zone { Zone }
 import ./operator { Operator, ctrl_t, down, single_spaced, strip_of, up, window_rows }
-import ./samples { moment }
+import ./samples { minute_of_week, moment, rules_of }
 
 // Los Angeles changes three hours after New York, and London with Berlin. Santiago changes at
 // midnight, Lord Howe by half an hour, and Kathmandu never.
@@ -19,7 +18,7 @@ table Place   | zone_name: Str {
   kathmandu   | "Asia/Kathmandu"
 }
 
-fn Place.rules(self) -> Zone { tzdata.load(@zone_name) else panic("that's a zone") }
+fn Place.rules(self) -> Zone { rules_of(@zone_name) }
 
 fn Place.label(self, at: Moment) -> Text { "{@zone_name}, UTC{@rules().format("%:z", at)}" }
 
@@ -64,10 +63,7 @@ fn Place.readings(self, moments: [Moment]) -> Readings {
   rules = @rules()
   Readings {
     offsets: moments.map(at => Int(rules.offset_at(at).seconds)),
-    minutes: moments.map(at => {
-      wall = rules.to_local(at)
-      (wall.date.weekday() - 1) * 1440 + wall.time.hour * 60 + wall.time.minute
-    }),
+    minutes: moments.map(at => minute_of_week(rules.to_local(at))),
   }
 }
 
@@ -194,8 +190,8 @@ fn expect_agreement(set: [Sample; 2], home: Place, now: Moment, days: Int) {
     "{names[at]},{set[at].place.zone_name},{set[at].hours().map(each => each.text()).join(";")}"
   })
 
-  catalog = "name,zone,hours\n{rows.join("\n")}"
-  var operator = Operator.new(screen_size, now, home.zone_name, catalog, last_day)
+  systems = rows.join("\n")
+  var operator = Operator.new(screen_size, now, home.zone_name, systems, last_day)
   frame = operator.press("ash\r{ctrl_t}elm\r\t")
 
   (ash, elm) = (model.allowed_by(0), model.allowed_by(1))

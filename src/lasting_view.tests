@@ -16,9 +16,9 @@ const lasting_rows: List<Text> = [
 const valid_line = "Valid 2027-01-07 00:00 to the end of 2027-12-31, through every clock change"
 
 // This starts in the plain view, with an empty set.
-fn operator_for(catalog: Str, zone_name: Str = "UTC", size: (Int, Int) = (80, 24)) -> Operator {
+fn operator_for(systems: Str, zone_name: Str = "UTC", size: (Int, Int) = (80, 24)) -> Operator {
   now = samples.clock_on("2027-01-07", zone_name).read_at
-  Operator.new(size, now, zone_name, catalog, date("2027-12-31"))
+  Operator.new(size, now, zone_name, systems, date("2027-12-31"))
 }
 
 fn highlighted(frame: tui.Frame) -> Text { single_spaced(ui.highlighted_text(frame)) }
@@ -55,7 +55,7 @@ test "the week is titled without an offset" {
 }
 
 test "Ctrl-T selects the longest window, and the marks and the red line go and come back" {
-  var operator = Operator.new(now: moment("2027-03-08T00:00:00Z"), catalog: gateway_and_queue)
+  var operator = Operator.new(now: moment("2027-03-08T00:00:00Z"), systems: gateway_and_queue)
   plain = operator.press("auth\roq\r\t")
   expect window_rows(plain).map(row => row.contains("!")) == [false, false, true]
   expect plain.text().contains("! = the clocks change")
@@ -87,8 +87,7 @@ test "Ctrl-T works wherever the focus is, and keeps the set and the search" {
 fn windows_text(frame: tui.Frame) -> Text { window_rows(frame).join(" ") }
 
 test "a set with only plain windows points to Ctrl-T, from 44 by 24 up" {
-  var operator =
-    operator_for("name,zone,hours\na,America/New_York,Sat 02:00-03:00", size: (each(44..=80), 24))
+  var operator = operator_for("a,America/New_York,Sat 02:00-03:00", size: (each(44..=80), 24))
   expect windows_text(operator.press("{ctrl_t}a\r"))
     == "No window lasts through the clock changes. Ctrl-T shows the plain ones."
   expect windows_text(operator.press(ctrl_t)) == "Sat 07:00-Sat 08:00 1h longest"
@@ -121,7 +120,7 @@ test "the Valid line and Ctrl-T's help can be read in full from 44 by 24 up" {
   }
 }
 
-const two_windows = "name,zone,hours\na,America/Los_Angeles,Tue 01:00-03:00; Sun 00:00-06:00"
+const two_windows = "a,America/Los_Angeles,Tue 01:00-03:00; Sun 00:00-06:00"
 
 // Returns the rows of the copy that are in sight, with one space between words.
 fn copy_rows(frame: tui.Frame) -> List<Text> {

@@ -4,12 +4,12 @@ import codec
 import sockets { FakeSignals }
 import system { FakeDisk, FakeEnv, FakeLog, FakeStdin, FakeStdout }
 import unix { FakeTerminal }
-import ./operator { ctrl_t, up }
-import ./samples { catalog_text, gateway_and_queue }
+import ./operator { clipboard_texts, ctrl_t, up }
+import ./samples { catalog_text, five_systems, gateway_and_queue, rules_of }
 
 fn disk_with_catalog() -> FakeDisk {
   var disk = FakeDisk.new()
-  disk.files["systems.csv"] = copy catalog_text.bytes
+  disk.files["systems.csv"] = copy catalog_text(five_systems).bytes
   disk
 }
 
@@ -58,14 +58,14 @@ test "the operator's zone is the machine's" {
   expect run_with_keys("auth\r") == 0 and Stdout.out.contains("Mon 07:00-Mon 11:00")
 }
 
-// Gives the machine a file for the zone `name`, with the rules that the program has for `rules_of`.
-fn install_zone(name: Str, rules_of: Str) {
-  Fs.files["/usr/share/zoneinfo/{name}"] = tzdata.tzif(rules_of) else panic("that's a zone")
+// Gives the machine a file for the zone `name`, with the program's rules for `with_rules_of`.
+fn install_zone(name: Str, with_rules_of: Str) {
+  Fs.files["/usr/share/zoneinfo/{name}"] = tzdata.tzif(with_rules_of) else panic("that's a zone")
 }
 
 test "a machine whose rules for its own zone are out of date is refused" {
   // Vancouver kept Los Angeles's time until 2026.
-  install_zone("America/Vancouver", rules_of: "America/Los_Angeles")
+  install_zone("America/Vancouver", with_rules_of: "America/Los_Angeles")
   Env.vars["TZ"] = "America/Vancouver"
   Fs.files["systems.csv"] = copy "name,zone,hours\na,America/Vancouver,Sat 02:00-04:00".bytes
   exit_code = run_with_keys("a\r")
@@ -75,7 +75,7 @@ test "a machine whose rules for its own zone are out of date is refused" {
 
 test "there's no lasting view if the machine's rules for its own zone differ later in the period" {
   // These agree until Los Angeles's clocks go back on 2027-11-07.
-  install_zone("America/Vancouver", rules_of: "America/Los_Angeles")
+  install_zone("America/Vancouver", with_rules_of: "America/Los_Angeles")
   Env.vars["TZ"] = "America/Vancouver"
   Fs.files["systems.csv"] = copy "name,zone,hours\na,America/Vancouver,Sat 02:00-04:00".bytes
   Env.arguments = ["systems.csv", "--on", "2027-07-07"]
@@ -83,7 +83,7 @@ test "there's no lasting view if the machine's rules for its own zone differ lat
 }
 
 test "--until is refused just if the two sets of rules for the operator's zone differ by then" {
-  install_zone("America/Vancouver", rules_of: "America/Los_Angeles")
+  install_zone("America/Vancouver", with_rules_of: "America/Los_Angeles")
   Env.vars["TZ"] = "America/Vancouver"
   Fs.files["systems.csv"] = copy "name,zone,hours\na,America/Vancouver,Sat 02:00-04:00".bytes
   (last_day, extra, exit_code) = each(
@@ -109,13 +109,11 @@ table Place   | zone_name: Str {
   tokyo       | "Asia/Tokyo"
 }
 
-fn Place.offset_at(self, moment: Moment) -> Int {
-  (tzdata.load(@zone_name) else panic("that's a zone")).offset_at(moment).seconds
-}
+fn Place.offset_at(self, moment: Moment) -> Int { rules_of(@zone_name).offset_at(moment).seconds }
 
 test "a system in the operator's zone keeps its own hours, whatever rules the machine has" {
   (home, machine_rules) = (each(Place.all), each(Place.all))
-  install_zone(home.zone_name, rules_of: machine_rules.zone_name)
+  install_zone(home.zone_name, with_rules_of: machine_rules.zone_name)
   if each(true, false) {
     Env.vars["TZ"] = home.zone_name
   } else {
@@ -123,7 +121,7 @@ test "a system in the operator's zone keeps its own hours, whatever rules the ma
   }
 
   // The machine has the right rules for the other zone, which therefore isn't the operator's.
-  install_zone("Asia/Kolkata", rules_of: "Asia/Kolkata")
+  install_zone("Asia/Kolkata", with_rules_of: "Asia/Kolkata")
   rows = "b,Asia/Kolkata,never\na,{home.zone_name},Sat 02:00-04:00"
   Fs.files["systems.csv"] = copy "name,zone,hours\n{rows}".bytes
   date = each("2027-01-07", "2027-07-07")
@@ -295,7 +293,7 @@ const more_systems = """
 
 // Returns what's printed after these keys, with the systems above and `gateway_and_queue`.
 fn printed_after(options: Str, keys: Str) -> Text {
-  Fs.files["systems.csv"] = copy "{gateway_and_queue}\n{more_systems}".bytes
+  Fs.files["systems.csv"] = copy catalog_text("{gateway_and_queue}\n{more_systems}").bytes
   Env.arguments = "systems.csv {options}".words().map(word => Text(word))
   expect run_with_keys(keys) == 0
   printed_at_end()
@@ -468,15 +466,6 @@ test "a copy that has no dates for another reason stays as it is" {
     .ends_with("\n{ending}\n")
 }
 
-// Returns each text that was sent to the clipboard.
-fn clipboard_texts() -> List<Text> {
-  output = Stdout.out.utf8_lossy()
-  output.split_text("\x1b]52;c;").list()[1..].map(command => {
-    encoded = command.cut('\x07').0.cut('\x1b').0
-    codec.from_base64(encoded)?.into_text() else panic("{encoded} isn't a copy")
-  })
-}
-
 type SecondsEarly = Int where 0 <= it < 7 * 86_400
 type Steps = Int where -3 <= it <= 3
 
@@ -486,7 +475,7 @@ test "whenever I copy, I'm given the turn's dates just if it hasn't begun" (
   early: SecondsEarly,
   lateness: [Steps; 3],
 ) {
-  rules = tzdata.load(place.zone_name) else panic("that's a zone")
+  rules = rules_of(place.zone_name)
   turn = samples.moment("2027-01-17T23:00:00Z")
   allowed = [turn, turn + 2h].map(at => rules.format("%a %R", at)).join("-")
   step = each(1ms, 1h, 100h)
@@ -496,7 +485,7 @@ test "whenever I copy, I'm given the turn's dates just if it hasn't begun" (
   system = "a,{place.zone_name},{allowed}"
   _ = printed_later(system, "", "{turn - 1s * early}", steps.map(time => (time[..], "\r\r")))
 
-  copies = clipboard_texts()
+  copies = clipboard_texts(Stdout.out.utf8_lossy())
   expect copies.size == times.size
   for at, text in copies {
     expect text.contains("\nNext turn: 2027-01-17 23:00 to ") == (times[at] <= turn)

@@ -1,14 +1,11 @@
 // Drives the view with no terminal, and reads back what it shows.
+import codec
 import time
-import tzdata
 import extra/term_ui as ui
 import extra/tui
 import ./app { App }
-import ./catalog { Catalog }
-import ./clocks { ZoneClock }
-import ./finder { Finder }
 import ./period { Period }
-import ./samples { catalog_text, winter }
+import ./samples { clock_at, empty_finder, five_systems, winter }
 import ./styles
 import ./view
 
@@ -28,11 +25,10 @@ pub fn Operator.new(
   size: (Int, Int) = (80, 24),
   now: Moment = winter(),
   zone_name: Str = "UTC",
-  catalog: Str = catalog_text,
+  systems: Str = five_systems,
   until: time.Date? = none,
 ) -> Operator {
-  rules = tzdata.load(zone_name) else panic("{zone_name} isn't a zone")
-  finder = Finder.new(Catalog.parse(catalog, now), ZoneClock.at(now, zone_name, rules))
+  finder = empty_finder(systems, clock_at(now, zone_name))
   outlook = app.Outlook.covers(Period.new(finder.clock, until))
 
   // The simulated clock has nothing to do with `now`, so this is as with --on.
@@ -64,6 +60,14 @@ pub fn window_rows(frame: tui.Frame) -> List<Text> {
   screen.lines()
     .filter_map(line => single_spaced((try line.cut_text("││").1).trim_suffix("│")))
     .filter(row => not row.is_empty())
+}
+
+// Returns each text that this output to a terminal puts on the clipboard, by OSC 52.
+pub fn clipboard_texts(output: Str) -> List<Text> {
+  output.split_text("\x1b]52;c;").list()[1..].map(command => {
+    encoded = command.cut('\x07').0.cut('\x1b').0
+    codec.from_base64(encoded)?.into_text() else panic("{encoded} isn't a copy")
+  })
 }
 
 pub fn single_spaced(line: Str) -> Text { line.words().list().join(" ") }

@@ -11,14 +11,14 @@ const legend =
 
 // Both systems are in the set, and the focus is on the windows.
 fn operator_on(date: Str) -> Operator {
-  var operator = Operator.new(now: moment("{date}T00:00:00Z"), catalog: gateway_and_queue)
+  var operator = Operator.new(now: moment("{date}T00:00:00Z"), systems: gateway_and_queue)
   _ = operator.press("auth\roq\r\t")
   operator
 }
 
 fn rows_for(zone_and_hours: Str, now: Str, zone_name: Str = "UTC") -> List<Text> {
-  catalog = "name,zone,hours\na,{zone_and_hours}"
-  var operator = Operator.new(now: moment(now), zone_name: zone_name, catalog: catalog)
+  systems = "a,{zone_and_hours}"
+  var operator = Operator.new(now: moment(now), zone_name: zone_name, systems: systems)
   window_rows(operator.press("a\r"))
 }
 
@@ -66,9 +66,9 @@ test "an overtaken window keeps its dates if every system still allows it, or el
       "No dates: by then, b's zone isn't a whole number of minutes from UTC.",
     ),
   )
-  catalog = "name,zone,hours\na,UTC,Sun 10:00-12:00\nb,{system}"
+  systems = "a,UTC,Sun 10:00-12:00\nb,{system}"
   var operator =
-    Operator.new(now: moment("{now}T00:00:00Z"), zone_name: zone_name, catalog: catalog)
+    Operator.new(now: moment("{now}T00:00:00Z"), zone_name: zone_name, systems: systems)
   _ = operator.press("\r\r\t\r")
   expect operator.app.copied.contains(warning) and operator.app.copied.ends_with("\n\n{ending}\n")
 }
@@ -138,9 +138,9 @@ test "a long window can be overtaken by a change that's more than a week away" {
 test "the marks and what they mean can be read in full from 44 by 24 up" {
   // There are more windows than fit, and the longest has the widest length there is.
   allowed = "Mon 00:01-Fri 04:20; Sat-Sun 01:00-02:30; Sat-Sun 05:00-05:05; Sat-Sun 12:00-13:00; Sat-Sun 22:00-23:00"
-  catalog = "name,zone,hours\na,America/North_Dakota/New_Salem,{allowed}"
+  systems = "a,America/North_Dakota/New_Salem,{allowed}"
   var operator =
-    Operator.new((each(44..=120), 24), now: moment("2027-03-13T00:00:00Z"), catalog: catalog)
+    Operator.new((each(44..=120), 24), now: moment("2027-03-13T00:00:00Z"), systems: systems)
   frame = operator.press("a\r\t")
   expect single_spaced(ui.highlighted_text(frame)) == "Mon 06:01-Fri 10:20 100h 19m! longest"
   expect has_legend(frame)
@@ -153,10 +153,9 @@ test "the marks and what they mean can be read in full from 44 by 24 up" {
 
 test "the legend leaves room for a long name that Enter or Delete would act on" {
   name = "x".repeat(60)
-  catalog =
-    "name,zone,hours\n{name},America/North_Dakota/New_Salem,Mon 01:00-02:00\n{name}2,UTC,never"
+  systems = "{name},America/North_Dakota/New_Salem,Mon 01:00-02:00\n{name}2,UTC,never"
   var operator =
-    Operator.new((each(44..=80), 24), now: moment("2027-03-13T00:00:00Z"), catalog: catalog)
+    Operator.new((each(44..=80), 24), now: moment("2027-03-13T00:00:00Z"), systems: systems)
   for (keys, highlighted) in [("\r", "{name}2"), (shift_tab, name)] {
     frame = operator.press(keys)
     expect has_legend(frame) and ui.highlighted_text(frame).words().list().join("") == highlighted

@@ -1,11 +1,10 @@
 // Compares the marks, the warnings and the next turn's dates with a slow model, which steps through
 // real dates and asks each zone's own rules what its clock shows. Only the windows themselves come
 // from the program.
-import tzdata
 import zone { Zone }
 import ./hours
 import ./operator { Operator, delete, down, shift_tab, up, window_rows }
-import ./samples { moment }
+import ./samples { minute_of_week, moment, rules_of }
 import ./week { Span }
 
 // In these years, every one of these zones' offsets and changes falls on a quarter of an hour.
@@ -25,7 +24,7 @@ table Place | zone_name: Str {
   kathmandu | "Asia/Kathmandu"
 }
 
-fn Place.rules(self) -> Zone { tzdata.load(@zone_name) else panic("that's a zone") }
+fn Place.rules(self) -> Zone { rules_of(@zone_name) }
 
 type HourOfWeek = Int where 0 <= it < 168
 type HoursLong = Int where 1 <= it <= 144
@@ -42,15 +41,11 @@ fn Sample.row(self, name: Str) -> Text {
   "{name},{@place.zone_name},{entries[0]};{entries[1]}"
 }
 
-fn minute_shown(wall: zone.LocalTime) -> Int {
-  (wall.date.weekday() - 1) * 1440 + wall.time.hour * 60 + wall.time.minute
-}
-
 // Returns when the window next starts and ends, on the operator's clock as it's set now.
 fn next_turn(window: Span, home: Zone, now: Moment) -> (Moment, Moment) {
   held = Zone.from_changes(home.offset_at(now), [])
   var start = now.round_up(quarter)
-  while minute_shown(held.to_local(start)) != window.start { start += quarter }
+  while minute_of_week(held.to_local(start)) != window.start { start += quarter }
   (start, start + 1m * window.length)
 }
 
@@ -66,7 +61,7 @@ fn changes_before(end: Moment, rules: Zone, now: Moment) -> Bool {
 fn Sample.allows_all(self, start: Moment, end: Moment) -> Bool {
   rules = @place.rules()
   quarters_between(start, end).all(later => {
-    @stretches.any(stretch => stretch.span().covers(minute_shown(rules.to_local(later))))
+    @stretches.any(stretch => stretch.span().covers(minute_of_week(rules.to_local(later))))
   })
 }
 
@@ -154,8 +149,8 @@ test "just the overtaken windows are marked, and every system really allows the 
   changes = [first.place, second.place, home].filter_map(place => place.rules().next_change(season))
   now = (changes.first() else season) - 1h * early + each(0s, 1us)
 
-  catalog = "name,zone,hours\n{first.row("ash")}\n{second.row("elm")}"
-  var operator = Operator.new(now: now, zone_name: home.zone_name, catalog: catalog)
+  systems = "{first.row("ash")}\n{second.row("elm")}"
+  var operator = Operator.new(now: now, zone_name: home.zone_name, systems: systems)
   _ = operator.press("ash\r\t")
   expect_marks(edit operator, [first], home, now)
   _ = operator.press("elm\r\t")

@@ -1,17 +1,11 @@
 // The copies of lasting windows. Those of plain ones are in view.tests and overtaken.tests.
-import ./catalog { Catalog }
-import ./samples { clock_on, date, gateway_and_queue }
+import ./samples { clock_on, date, finder_with, gateway_and_queue }
 
-// Returns a finder whose set is the whole catalog.
-fn lasting_finder(catalog: Str, zone_name: Str, until: Str = "2027-12-31") -> Finder {
-  clock = clock_on("2027-01-07", zone_name)
-  var finder = Finder.new(Catalog.parse(catalog, clock.read_at), clock)
-  finder.set_period(Period.new(clock, date(until)))
-  for id in finder.catalog.systems.ids() { finder.add(id) }
+fn lasting_finder(systems: Str, zone_name: Str, until: Str = "2027-12-31") -> Finder {
+  var finder = finder_with(systems, clock_on("2027-01-07", zone_name))
+  finder.set_period(Period.new(finder.clock, date(until)))
   finder
 }
-
-fn one_system(zone_and_hours: Str) -> Text { "name,zone,hours\na,{zone_and_hours}" }
 
 fn season_count(text: Str) -> Size { text.lines().count(line => line.starts_with("From ")) }
 
@@ -49,7 +43,7 @@ test "a system that has left the set cuts no season" {
 }
 
 test "each season's ends are on my clock as it's set in that season" {
-  finder = lasting_finder(one_system("America/New_York,Sat 10:00-14:00"), "Europe/Berlin")
+  finder = lasting_finder("a,America/New_York,Sat 10:00-14:00", "Europe/Berlin")
   expect local_times(finder, 0, none) == """
     Weekly window of 3h: Sat 16:00-Sat 19:00 (Europe/Berlin)
     Valid 2027-01-07 00:00 to the end of 2027-12-31, through every clock change
@@ -74,14 +68,14 @@ test "each season's ends are on my clock as it's set in that season" {
 
 test "a season in which the window never comes is left out" {
   (until, count) = each(("2027-03-19", 1), ("2027-03-20", 2))
-  finder = lasting_finder(one_system("America/New_York,Sat 10:00-14:00"), "Europe/Berlin", until)
+  finder = lasting_finder("a,America/New_York,Sat 10:00-14:00", "Europe/Berlin", until)
   text = local_times(finder, 0, none)
   expect season_count(text) == count and text.contains("\nFrom 2027-01-07 00:00 to")
 }
 
 test "a season that has only part of the window has a warning in place of its table" {
-  catalog = one_system("America/Los_Angeles,Tue 01:00-03:00; Sun 00:00-06:00")
-  finder = lasting_finder(catalog, "America/New_York")
+  systems = "a,America/Los_Angeles,Tue 01:00-03:00; Sun 00:00-06:00"
+  finder = lasting_finder(systems, "America/New_York")
   expect season_count(local_times(finder, 0, none)) == 3
   expect local_times(finder, 1, none) == """
     Weekly window of 5h: Sun 04:00-Sun 09:00 (America/New_York)
@@ -104,16 +98,13 @@ test "a season that has only part of the window has a warning in place of its ta
 }
 
 test "all week is all week in every season" {
-  text = local_times(lasting_finder(one_system("America/New_York,all week"), "UTC"), 0, none)
+  text = local_times(lasting_finder("a,America/New_York,all week", "UTC"), 0, none)
   expect season_count(text) == 3 and text.count("\nall week  a  ") == 3
 }
 
 test "a season that has both ends of a window, but not its middle, has only part of it" {
   // The last season is from Sunday 07:00 to the end of Saturday.
-  finder = lasting_finder(
-    "name,zone,hours\na,UTC,Sat 20:00-Sun 12:00\nb,America/New_York,all week",
-    "UTC",
-    "2027-03-20",
-  )
+  finder =
+    lasting_finder("a,UTC,Sat 20:00-Sun 12:00\nb,America/New_York,all week", "UTC", "2027-03-20")
   expect local_times(finder, 0, none).ends_with("2027-03-21 00:00 (UTC)\n{partial_warning}\n")
 }

@@ -1,9 +1,11 @@
 // Compares all that the operator sees and copies with a slow model, after each of many steps. The
 // model is written from SPEC.md and NOTES.md, and calls none of the program's code.
-import codec
 import screen_io { ScreenIo }
 import extra/term_ui as ui
-import ./operator { Operator, delete, down, single_spaced, strip_of, up, window_rows }
+import extra/tui
+import ./operator {
+  Operator, clipboard_texts, delete, down, single_spaced, strip_of, up, window_rows,
+}
 
 // The model counts in quarters of an hour, which is as fine as these zones need.
 const quarters_per_week = 7 * 96
@@ -87,13 +89,13 @@ type Model {
 
 fn Model.sample(self, name: Name) -> Sample { @samples[Int(name)] }
 
-fn Model.catalog(self) -> Text {
+fn Model.systems(self) -> Text {
   rows = Name.all.map(name => {
     hours = @sample(name).local_hours().map(stretch => stretch.text()).join("; ")
     "{name.name},{@sample(name).place.zone_name},{hours}"
   })
 
-  "name,zone,hours\n{rows.join("\n")}"
+  rows.join("\n")
 }
 
 fn Model.is_shared(self, quarter: Int) -> Bool {
@@ -236,8 +238,8 @@ fn expect_screen(model: Model, edit operator: Operator) {
 
 // Returns the lines that an OSC 52 command puts on the clipboard, in the form of `Model.copies`.
 fn clipboard_lines(command: Str) -> List<Text> {
-  encoded = command.trim_prefix("\x1b]52;c;").trim_suffix("\x07").trim_suffix("\x1b\\")
-  text = codec.from_base64(encoded)?.into_text() else panic("{command} isn't a copy")
+  [text] = clipboard_texts(command) else panic("{command} isn't one copy")
+  expect command == tui.copy_to_clipboard(text)
   text.lines()
     .filter(line => not line.is_empty() and not line.starts_with("Valid "))
     .map(line => single_spaced(line))
@@ -245,7 +247,7 @@ fn clipboard_lines(command: Str) -> List<Text> {
 
 fn expect_agreement(samples: [Sample; 3], place: Place, steps: [Step]) {
   var model = Model { samples, place }
-  var operator = Operator.new(screen_size, zone_name: place.zone_name, catalog: model.catalog())
+  var operator = Operator.new(screen_size, zone_name: place.zone_name, systems: model.systems())
   for step in steps {
     take_step(step, edit model, edit operator)
     expect_screen(model, edit operator)

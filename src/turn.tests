@@ -1,13 +1,9 @@
 import zone
-import ./catalog { Catalog }
-import ./samples { clock_on }
+import ./samples { clock_on, finder_with }
 
 // Returns the dates of the first window that these systems share, on my clock and then on theirs.
 fn dates_for(day: Str, zone_name: Str, systems: Str) -> List<Text> {
-  clock = clock_on(day, zone_name)
-  var finder = Finder.new(Catalog.parse("name,zone,hours\n{systems}", clock.read_at), clock)
-  for id in finder.catalog.systems.ids() { finder.add(id) }
-  found = next(finder, 0, none)
+  found = next(finder_with(systems, clock_on(day, zone_name)), 0, none)
   ([found.own] + found.members).map(dates => {
     "{zone.format("%F %R", dates.start)} to {zone.format("%F %R", dates.end)}"
   })

@@ -29,7 +29,7 @@ test "Enter adds the best match, and clears the way for the next" {
 test "typing a system's whole name adds that system, and not one like it" {
   (other, wanted) =
     each(("rack 1 row 12", "rack 12 row 1"), ("node-1", "node 1"), ("resume", "résumé"))
-  var operator = Operator.new(catalog: "name,zone,hours\n{other},UTC,never\n{wanted},UTC,never")
+  var operator = Operator.new(systems: "{other},UTC,never\n{wanted},UTC,never")
   _ = operator.press("{wanted}\r")
   expect operator.set() == [wanted]
 }
@@ -46,8 +46,8 @@ fn match_rows(frame: tui.Frame) -> List<Text> {
 }
 
 fn operator_with(names: [Str]) -> Operator {
-  rows = names.map(name => "\n{name},UTC,Mon 01:00-02:00; Sat 01:00-04:00")
-  Operator.new(catalog: "name,zone,hours{rows.join("")}")
+  rows = names.map(name => "{name},UTC,Mon 01:00-02:00; Sat 01:00-04:00")
+  Operator.new(systems: rows.join("\n"))
 }
 
 test "a whole name that's in the set is listed first, and Enter on it only clears the search" {
@@ -178,14 +178,13 @@ test "a system's strip is in the operator's zone" {
 
 // With `uneven` alone in the set, the longest window is neither the first nor the last, and a later
 // one ties with it. `weekend` leaves only the last.
-const uneven_catalog = """
-  name,zone,hours
+const uneven_systems = """
   uneven,UTC,Mon 03:00-06:00; Wed 03:00-09:00; Fri 03:00-09:00; Sun 03:00-06:00
   weekend,UTC,Sat-Sun 00:00-24:00
   """
 
 test "the first of the longest windows is marked and drawn, whichever is selected" {
-  var operator = Operator.new(catalog: uneven_catalog)
+  var operator = Operator.new(systems: uneven_systems)
   frame = operator.press("une\r\t{each("", up, down, down + down)}")
   expect window_rows(frame).filter(row => row.contains("longest"))
     == ["Wed 03:00-Wed 09:00 6h longest"]
@@ -193,7 +192,7 @@ test "the first of the longest windows is marked and drawn, whichever is selecte
 }
 
 test "removing a system selects the longest window" {
-  var operator = Operator.new(catalog: uneven_catalog)
+  var operator = Operator.new(systems: uneven_systems)
   frame = operator.press("une\rwee\r{shift_tab}{delete}{shift_tab}")
   expect ui.highlighted_text(frame).trim() == "Wed 03:00-Wed 09:00       6h  longest"
 }
@@ -222,7 +221,7 @@ test "at any width, the whole week is drawn, with each day's name above its firs
 }
 
 test "the shared windows and the longest stand out by their colors" {
-  var operator = Operator.new(catalog: uneven_catalog)
+  var operator = Operator.new(systems: uneven_systems)
   frame = operator.press("une\r")
   expect text_in_style(frame, style => style.color is :green) == "██████"
   expect text_in_style(frame, style => style.color is :yellow) == "██ longest"
@@ -241,7 +240,7 @@ test "a narrow screen still says which window is longest, and how long it is" {
 
 test "two long names that begin alike can be told apart" {
   name = "payments.production.eu-west-1.example.com"
-  var operator = Operator.new(catalog: "name,zone,hours\n{name}-a,UTC,never\n{name}-b,UTC,never")
+  var operator = Operator.new(systems: "{name}-a,UTC,never\n{name}-b,UTC,never")
   expect operator.press("\r\r\t").text().contains("{name}-b")
 }
 
@@ -261,7 +260,7 @@ test "whatever Enter or Delete would act on is shown in full" (width: Width, len
   names = List.filled_by(8, number => "{stem}-{number}")
   allowed = "Mon 00:01-Fri 04:20; Sat-Sun 01:00-02:30; Sat-Sun 05:00-05:05; Sat-Sun 22:00-23:00"
   rows = names.map(name => "{name},UTC,{allowed}")
-  var operator = Operator.new((width, 24), catalog: "name,zone,hours\n{rows.join("\n")}")
+  var operator = Operator.new((width, 24), systems: rows.join("\n"))
 
   for at, name in names {
     expect_highlighted(operator.press(if at > 0 { down } else { "" }), name)
@@ -282,7 +281,7 @@ test "whatever Enter or Delete would act on is shown in full" (width: Width, len
 
 test "a long name is shown in full with its note that it's in the set, from 44 by 24 up" {
   name = "x".repeat(60)
-  var operator = Operator.new((each(44..=80), 24), catalog: "name,zone,hours\n{name},UTC,never")
+  var operator = Operator.new((each(44..=80), 24), systems: "{name},UTC,never")
   expect_highlighted(operator.press("\r{paste(name)}"), "{name} (in the set)")
 }
 
@@ -397,8 +396,8 @@ test "Enter copies the selected window, in each system's local time" {
 }
 
 test "Page Down reaches the dates of a copy that's too tall for the screen" {
-  rows = List.filled_by(12, number => "\nsystem-{number},UTC,Sat 01:00-02:00")
-  var operator = Operator.new((each(44, 80), 24), catalog: "name,zone,hours{rows.join("")}")
+  rows = List.filled_by(12, number => "system-{number},UTC,Sat 01:00-02:00")
+  var operator = Operator.new((each(44, 80), 24), systems: rows.join("\n"))
   top = operator.press("{"\r".repeat(12)}\t\r")
   expect top.text().contains("Weekly window of 1h")
   bottom = operator.press("\x1b[6~".repeat(4))
