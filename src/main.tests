@@ -1,45 +1,20 @@
-// These tests run the real main on a fake terminal. Time is simulated, so waiting takes no time.
+// Starting and ending: the options, the machine's zone, the refusals and what's printed on
+// quitting.
 import clock { FakeClock }
-import codec
-import sockets { FakeSignals }
-import system { FakeDisk, FakeEnv, FakeLog, FakeStdin, FakeStdout }
-import unix { FakeTerminal }
-import ./operator { clipboard_texts, ctrl_t, up }
-import ./samples { catalog_text, five_systems, gateway_and_queue, rules_of }
+import ./operator { ctrl_t, up }
+import ./samples { five_systems, gateway_and_queue, moment, rules_of }
 
-fn disk_with_catalog() -> FakeDisk {
-  var disk = FakeDisk.new()
-  disk.files["systems.csv"] = copy catalog_text(five_systems).bytes
-  disk
-}
-
-with Env = FakeEnv { vars: Map(), arguments: ["systems.csv", "--on", "2027-01-07"] },
-  Fs, Disk = disk_with_catalog(),
-  Log = FakeLog.new(),
-  Signals = FakeSignals.new(),
-  Stdin = FakeStdin { input: [], stays_open: true },
-  Stdout, Console = FakeStdout.new(),
-  Terminal = FakeTerminal.new()
-
-const ctrl_q = "\x11"
-
-// Runs main, types the keys and quits.
-fn run_with_keys(keys: Str) -> u8 {
-  run_as_written()  // If Ctrl-Q were lost, the program would rightly keep running.
-  Stdin.after(1s, keys)
-  Stdin.after(2s, ctrl_q)
-  main()
-}
+with main
 
 fn has_logged(text: Str) -> Bool { Log.lines.any(line => line.contains(text)) }
 
 test "Ctrl-Q quits, and the terminal is put back" {
-  expect run_with_keys("auth\r") == 0 and Terminal.mode is :normal
+  expect run("auth\r") == 0 and Terminal.mode is :normal
   expect Stdout.out.contains("Sun 22:00-Mon 02:00")
 }
 
 test "a copied window goes to the clipboard, and is printed at the end" {
-  expect run_with_keys("auth\r\t\r") == 0
+  expect run("auth\r\t\r") == 0
   text = """
     Weekly window of 4h: Sun 22:00-Mon 02:00 (local time, UTC+00:00)
     Valid 2027-01-07 00:00 to 2027-03-14 07:00 (clocks change: America/New_York)
@@ -50,12 +25,12 @@ test "a copied window goes to the clipboard, and is printed at the end" {
     2027-01-10 17:00 to 2027-01-10 21:00  auth-gateway
 
     """
-  expect Stdout.out.contains("\x1b]52;c;{codec.base64(text)}") and Stdout.out.ends_with(text)
+  expect sent_to_clipboard() == [text] and Stdout.out.ends_with(text)
 }
 
 test "the operator's zone is the machine's" {
   Env.vars["TZ"] = "JST-9"
-  expect run_with_keys("auth\r") == 0 and Stdout.out.contains("Mon 07:00-Mon 11:00")
+  expect run("auth\r") == 0 and Stdout.out.contains("Mon 07:00-Mon 11:00")
 }
 
 // Gives the machine a file for the zone `name`, with the program's rules for `with_rules_of`.
@@ -63,37 +38,36 @@ fn install_zone(name: Str, with_rules_of: Str) {
   Fs.files["/usr/share/zoneinfo/{name}"] = tzdata.tzif(with_rules_of) else panic("that's a zone")
 }
 
-test "a machine whose rules for its own zone are out of date is refused" {
-  // Vancouver kept Los Angeles's time until 2026.
+// Vancouver kept Los Angeles's time until 2026.
+fn use_old_vancouver_rules() {
   install_zone("America/Vancouver", with_rules_of: "America/Los_Angeles")
   Env.vars["TZ"] = "America/Vancouver"
-  Fs.files["systems.csv"] = copy "name,zone,hours\na,America/Vancouver,Sat 02:00-04:00".bytes
-  exit_code = run_with_keys("a\r")
+}
+
+const in_vancouver = "a,America/Vancouver,Sat 02:00-04:00"
+
+test "a machine whose rules for its own zone are out of date is refused" {
+  use_old_vancouver_rules()
+  exit_code = run("a\r", systems: in_vancouver)
   expect not Stdout.out.contains("Sat 01:00-Sat 03:00")
   expect exit_code == 2 and has_logged("--zone America/Vancouver")
 }
 
 test "there's no lasting view if the machine's rules for its own zone differ later in the period" {
   // These agree until Los Angeles's clocks go back on 2027-11-07.
-  install_zone("America/Vancouver", with_rules_of: "America/Los_Angeles")
-  Env.vars["TZ"] = "America/Vancouver"
-  Fs.files["systems.csv"] = copy "name,zone,hours\na,America/Vancouver,Sat 02:00-04:00".bytes
-  Env.arguments = ["systems.csv", "--on", "2027-07-07"]
-  expect run_with_keys("a\r{ctrl_t}") == 0 and Stdout.out.contains("disagree about the time")
+  use_old_vancouver_rules()
+  expect run("a\r{ctrl_t}", "--on 2027-07-07", in_vancouver) == 0
+  expect Stdout.out.contains("disagree about the time")
 }
 
 test "--until is refused just if the two sets of rules for the operator's zone differ by then" {
-  install_zone("America/Vancouver", with_rules_of: "America/Los_Angeles")
-  Env.vars["TZ"] = "America/Vancouver"
-  Fs.files["systems.csv"] = copy "name,zone,hours\na,America/Vancouver,Sat 02:00-04:00".bytes
+  use_old_vancouver_rules()
   (last_day, extra, exit_code) = each(
     ("2027-11-06", "", 0),
     ("2027-11-07", "", 2),
     ("2027-11-07", "--zone America/Vancouver", 0),
   )
-  command = "systems.csv --on 2027-07-07 --until {last_day} {extra}"
-  Env.arguments = command.words().map(word => Text(word))
-  expect run_with_keys("a\r\t\r") == exit_code
+  expect run("a\r\t\r", "--on 2027-07-07 --until {last_day} {extra}", in_vancouver) == exit_code
   if exit_code == 0 {
     expect printed_at_end().contains("window of 2h: Sat 02:00-Sat 04:00")
   } else {
@@ -122,13 +96,11 @@ test "a system in the operator's zone keeps its own hours, whatever rules the ma
 
   // The machine has the right rules for the other zone, which therefore isn't the operator's.
   install_zone("Asia/Kolkata", with_rules_of: "Asia/Kolkata")
-  rows = "b,Asia/Kolkata,never\na,{home.zone_name},Sat 02:00-04:00"
-  Fs.files["systems.csv"] = copy "name,zone,hours\n{rows}".bytes
+  systems = "b,Asia/Kolkata,never\na,{home.zone_name},Sat 02:00-04:00"
   date = each("2027-01-07", "2027-07-07")
-  Env.arguments = ["systems.csv", "--on", date]
 
-  exit_code = run_with_keys("a\r\t\r")
-  noon = samples.moment("{date}T12:00:00Z")
+  exit_code = run("a\r\t\r", "--on {date}", systems)
+  noon = moment("{date}T12:00:00Z")
   if home.offset_at(noon) == machine_rules.offset_at(noon) {
     expect exit_code == 0 and printed_at_end().contains("window of 2h: Sat 02:00-Sat 04:00")
   } else {
@@ -137,14 +109,13 @@ test "a system in the operator's zone keeps its own hours, whatever rules the ma
 }
 
 test "--zone and --on choose the clocks" {
-  Env.arguments = ["systems.csv", "--zone", "Asia/Kolkata", "--on", "2027-07-07"]
-  expect run_with_keys("auth\r") == 0 and Stdout.out.contains("Mon 02:30-Mon 06:30")
+  expect run("auth\r", "--zone Asia/Kolkata --on 2027-07-07") == 0
+    and Stdout.out.contains("Mon 02:30-Mon 06:30")
 }
 
 test "--on takes the clocks at the start of that day in the operator's zone" {
   // New York changes at 07:00 UTC that day, which is 21:00 the evening before in Honolulu.
-  Env.arguments = ["systems.csv", "--zone", "Pacific/Honolulu", "--on", "2027-03-14"]
-  expect run_with_keys("auth\r\t\r") == 0
+  expect run("auth\r\t\r", "--zone Pacific/Honolulu --on 2027-03-14") == 0
   expect Stdout.out.ends_with("""
     Weekly window of 4h: Sun 11:00-Sun 15:00 (Pacific/Honolulu, UTC-10:00)
     Valid 2027-03-14 00:00 to 2027-11-06 20:00 (clocks change: America/New_York)
@@ -158,60 +129,53 @@ test "--on takes the clocks at the start of that day in the operator's zone" {
 }
 
 test "--on takes a day whose midnight is skipped from its first minute" {
-  Env.arguments = ["systems.csv", "--zone", "America/Sao_Paulo", "--on", "2018-11-04"]
-  expect run_with_keys("oq\r\t\r") == 0
+  expect run("oq\r\t\r", "--zone America/Sao_Paulo --on 2018-11-04") == 0
   expect Stdout.out.contains("UTC-02:00)\nValid 2018-11-04 01:00 to 2019-02-17 00:00")
 }
 
 test "without --on, the clocks are as they are now" {
   // The simulated clock starts on 2027-03-01, just after 09:00 UTC.
-  Env.arguments = ["systems.csv"]
-  expect run_with_keys("oq\r\t\r") == 0 and Stdout.out.contains("\nValid from 2027-03-01 09:00")
+  expect run("oq\r\t\r", "") == 0 and Stdout.out.contains("\nValid from 2027-03-01 09:00")
 }
 
 test "an unknown zone is refused, and isn't taken for UTC" {
   Env.vars["TZ"] = "Mars/Base"
-  expect run_with_keys("") == 2 and has_logged("give one with --zone")
-  Env.arguments = ["systems.csv", "--zone", "Mars/Base"]
-  expect run_with_keys("") == 2 and has_logged("isn't a time zone")
+  expect run("") == 2 and has_logged("give one with --zone")
+  expect run("", "--zone Mars/Base") == 2 and has_logged("isn't a time zone")
 }
 
 test "a catalog that's bad or missing is reported" {
-  Fs.files["systems.csv"] = copy "name,zone,hours\na,UTC,Sat 02:00-25:00".bytes
-  expect run_with_keys("") == 2 and has_logged("line 2: a time is from 00:00 to 24:00")
+  expect run("", systems: "a,UTC,Sat 02:00-25:00") == 2
+  expect has_logged("line 2: a time is from 00:00 to 24:00")
   Env.arguments = ["other.csv"]
-  expect run_with_keys("") == 2 and has_logged("no such file")
+  expect type_and_quit("") == 2 and has_logged("no such file")
 }
 
 test "hours that end earlier on the day that they start are refused, with what to write" {
   allowed = each("Tue 01:00-02:00; Sat 22:00-Sat 02:00", "Sat 22:00-Sat 00:00")
-  Fs.files["systems.csv"] = copy "name,zone,hours\na,UTC,never\nb,UTC,{allowed}".bytes
-  expect run_with_keys("") == 2 and has_logged("line 3: ")
+  expect run("", systems: "a,UTC,never\nb,UTC,{allowed}") == 2 and has_logged("line 3: ")
   expect has_logged("name the next day if you meant overnight")
   expect has_logged("two parts if you meant most of a week")
 }
 
 test "hours that look like an office day on a 12-hour clock are refused, with what to write" {
   allowed = each("Sat 9:00-5:00", "Sat 10:00-2:00", "Mon-Fri 12:30-1:30")
-  Fs.files["systems.csv"] = copy "name,zone,hours\na,UTC,{allowed}".bytes
-  expect run_with_keys("") == 2 and has_logged("line 2: ")
+  expect run("", systems: "a,UTC,{allowed}") == 2 and has_logged("line 2: ")
   expect has_logged("use the 24-hour clock with two digits")
 }
 
 test "a bad option is refused" {
-  Env.arguments = each(["systems.csv", "--on", "2027-02-30"], ["systems.csv", "--zoen", "UTC"])
-  expect run_with_keys("") == 2 and has_logged("--help")
+  expect run("", each("--on 2027-02-30", "--zoen UTC")) == 2 and has_logged("--help")
 }
 
 test "a date is refused if the operator's zone or one in the catalog had an offset with seconds" {
   (own_zone, listed_zone) = each(("Africa/Monrovia", "UTC"), ("UTC", "Africa/Monrovia"))
-  Fs.files["systems.csv"] = copy "name,zone,hours\na,{listed_zone},all week".bytes
-  Env.arguments = ["systems.csv", "--zone", own_zone, "--on", "1970-01-01"]
-  expect run_with_keys("") == 2 and has_logged("Africa/Monrovia isn't a whole number of minutes")
+  expect run("", "--zone {own_zone} --on 1970-01-01", "a,{listed_zone},all week") == 2
+    and has_logged("Africa/Monrovia isn't a whole number of minutes")
 }
 
 test "Ctrl-T shows the windows that last for a year" {
-  expect run_with_keys("auth\r{ctrl_t}\t\r") == 0
+  expect run("auth\r{ctrl_t}\t\r") == 0
   expect printed_at_end().contains("""
     Weekly window of 3h: Sun 22:00-Mon 01:00 (local time)
     Valid 2027-01-07 00:00 to the end of 2028-01-07, through every clock change
@@ -222,35 +186,33 @@ test "Ctrl-T shows the windows that last for a year" {
 
 test "--until starts in the lasting view, with that last day" {
   last_day = each("2027-01-21", "2027-12-31", "2029-01-07")
-  Env.arguments = ["systems.csv", "--zone", "UTC", "--on", "2027-01-07", "--until", last_day]
-  expect run_with_keys("auth\r\t\r{each("", "{ctrl_t}{ctrl_t}\r")}") == 0
+  expect run(
+    "auth\r\t\r{each("", "{ctrl_t}{ctrl_t}\r")}",
+    "--zone UTC --on 2027-01-07 --until {last_day}",
+  ) == 0
   expect printed_at_end().contains("Valid 2027-01-07 00:00 to the end of {last_day}, through")
 }
 
 test "an --until that's too near or too far is refused, with the range that's allowed" {
   last_day = each("2027-01-20", "2029-01-08", "2026-12-31", "9999-12-31", "0000-01-01")
-  Env.arguments = ["systems.csv", "--on", "2027-01-07", "--until", last_day]
-  expect run_with_keys("") == 2
+  expect run("", "--on 2027-01-07 --until {last_day}") == 2
   expect has_logged("14 to 731 days after 2027-01-07, so from 2027-01-21 to 2029-01-07")
 }
 
 test "an --until that isn't a date is refused" {
-  Env.arguments = ["systems.csv", "--on", "2027-01-07", "--until", "2027-02-30"]
-  expect run_with_keys("") == 2 and has_logged("--until")
+  expect run("", "--on 2027-01-07 --until 2027-02-30") == 2 and has_logged("--until")
 }
 
 test "without --on, --until counts from today in the operator's zone" {
   // It's 2027-03-01 in UTC, but still February in Pago Pago.
   (zone_name, exit_code) = each(("UTC", 2), ("Pacific/Pago_Pago", 0))
-  Env.arguments = ["systems.csv", "--zone", zone_name, "--until", "2027-03-14"]
-  expect run_with_keys("") == exit_code
+  expect run("", "--zone {zone_name} --until 2027-03-14") == exit_code
 }
 
 test "--until is refused if its period has an offset with seconds" {
   (last_day, exit_code) = each(("1916-06-01", 0), ("1916-12-31", 2))
-  Fs.files["systems.csv"] = copy "name,zone,hours\na,America/Santiago,all week".bytes
-  Env.arguments = ["systems.csv", "--on", "1916-01-01", "--until", last_day]
-  expect run_with_keys("a\r") == exit_code
+  expect run("a\r", "--on 1916-01-01 --until {last_day}", "a,America/Santiago,all week")
+    == exit_code
   expect has_logged("America/Santiago isn't a whole number of minutes") == (exit_code == 2)
 }
 
@@ -261,42 +223,39 @@ test "if there can't be a lasting view, Ctrl-T says why, and the plain view stil
     ("UTC", "America/Santiago", "1916-01-01", "America/Santiago isn't a whole number of minutes"),
     ("UTC", "UTC", "9999-06-01", "has to end before 9999-12-31"),
   )
-  Fs.files["systems.csv"] = copy "name,zone,hours\na,{listed_zone},all week".bytes
-  Env.arguments = ["systems.csv", "--zone", own_zone, "--on", date]
   Stdin.after(500ms, "a\r\t{ctrl_t}")
-  expect run_with_keys("\r\r") == 0 and Stdout.out.contains(reason)
+  expect run("\r\r", "--zone {own_zone} --on {date}", "a,{listed_zone},all week") == 0
+  expect Stdout.out.contains(reason)
   expect printed_at_end().contains("all week") and not printed_at_end().contains("From ")
 }
 
-test "Ctrl-C isn't a success" { expect run_with_keys("\x03") == 130 }
+test "Ctrl-C isn't a success" { expect run("\x03") == 130 }
 
 // Copies the Sunday window and then the Wednesday one.
 const two_copies = "auth\r\t\r\r\x1b[A\r"
 
-// Returns what was written after the terminal left the full screen.
-fn printed_at_end() -> Text {
-  output = Stdout.out.utf8_lossy()
-  output.cut_text("\x1b[?1049l").1 else panic("it never left the full screen")
-}
-
 test "only the last copy is printed at the end" {
-  expect run_with_keys(two_copies) == 0
+  expect run(two_copies) == 0
   expect printed_at_end().contains("Wed 15:00-Wed 17:00") and not printed_at_end().contains("Sun")
 }
 
-const more_systems = """
+const six_systems = """
+  {gateway_and_queue}
   data-warehouse,UTC,Sat-Sun 00:00-24:00; Mon 00:00-03:00
   edge-cache,America/Sao_Paulo,all week
   far,Pacific/Kiritimati,Sat 00:30-01:30
   ledger,Asia/Kathmandu,Tue 20:00-24:00
   """
 
-// Returns what's printed after these keys, with the systems above and `gateway_and_queue`.
-fn printed_after(options: Str, keys: Str) -> Text {
-  Fs.files["systems.csv"] = copy catalog_text("{gateway_and_queue}\n{more_systems}").bytes
-  Env.arguments = "systems.csv {options}".words().map(word => Text(word))
-  expect run_with_keys(keys) == 0
+// Returns the last copy that these keys make, as it's printed on quitting.
+fn copy_after(keys: Str, options: Str, systems: Str = six_systems) -> Text {
+  expect run(keys, options, systems) == 0
   printed_at_end()
+}
+
+// Returns the copy of the longest window, with all of these systems in the set.
+fn copy_for(systems: Str, options: Str) -> Text {
+  copy_after("{"\r".repeat(systems.lines().size)}\t\r", options, systems)
 }
 
 const copy_longest = "auth\roq\r\t\r"
@@ -309,7 +268,7 @@ const sunday_dates = """
   """
 
 test "a plain copy ends with the dates of the next turn" {
-  expect printed_after("--zone UTC --on 2027-01-07", copy_longest).ends_with("""
+  expect copy_after(copy_longest, "--zone UTC --on 2027-01-07").ends_with("""
     Weekly window of 4h: Sun 22:00-Mon 02:00 (UTC)
     Valid 2027-01-07 00:00 to 2027-03-14 07:00 (clocks change: America/New_York)
 
@@ -322,7 +281,7 @@ test "a plain copy ends with the dates of the next turn" {
 
 test "the dates are those of the selected window, with my zone as the heading labels it" {
   keys = "auth\roq\r\t{up}{up}\r"
-  expect printed_after("--zone Europe/Berlin --on 2027-07-01", keys).ends_with("""
+  expect copy_after(keys, "--zone Europe/Berlin --on 2027-07-01").ends_with("""
     Next turn: 2027-07-06 21:00 to 2027-07-06 23:00 (Europe/Berlin, UTC+02:00)
     2027-07-06 15:00 to 2027-07-06 17:00  auth-gateway
     2027-07-07 04:00 to 2027-07-07 06:00  order-queue
@@ -335,12 +294,12 @@ test "a window that's under way has the dates of its following turn" {
     ("2027-01-09", "2027-01-09 00:00 to 2027-01-11 03:00"),
     ("2027-01-10", "2027-01-16 00:00 to 2027-01-18 03:00"),
   )
-  expect printed_after("--zone UTC --on {day}", "data\r\t\r")
+  expect copy_after("data\r\t\r", "--zone UTC --on {day}")
     .ends_with("\n\nNext turn: {dates} (UTC)\n{dates}  data-warehouse\n")
 }
 
 test "a system's date can be two days after mine, and in another year" {
-  expect printed_after("--zone Pacific/Pago_Pago --on 2027-12-27", "far\r\t\r").ends_with("""
+  expect copy_after("far\r\t\r", "--zone Pacific/Pago_Pago --on 2027-12-27").ends_with("""
     Next turn: 2027-12-30 23:30 to 2027-12-31 00:30 (Pacific/Pago_Pago, UTC-11:00)
     2028-01-01 00:30 to 2028-01-01 01:30  far
 
@@ -348,7 +307,7 @@ test "a system's date can be two days after mine, and in another year" {
 }
 
 test "midnight is 00:00 of the day that begins then, even after a leap day" {
-  expect printed_after("--zone UTC --on 2028-02-24", "ledger\r\t\r").ends_with("""
+  expect copy_after("ledger\r\t\r", "--zone UTC --on 2028-02-24").ends_with("""
     Next turn: 2028-02-29 14:15 to 2028-02-29 18:15 (UTC)
     2028-02-29 20:00 to 2028-03-01 00:00  ledger
 
@@ -356,7 +315,7 @@ test "midnight is 00:00 of the day that begins then, even after a leap day" {
 }
 
 test "all week has no dates" {
-  expect printed_after("--zone UTC --on 2027-01-07", "edge\r\t\r").ends_with("""
+  expect copy_after("edge\r\t\r", "--zone UTC --on 2027-01-07").ends_with("""
     Weekly window of 168h: all week (UTC)
     Valid from 2027-01-07 00:00 (no clock change is due)
 
@@ -366,56 +325,43 @@ test "all week has no dates" {
 }
 
 test "a turn after the year 9999 isn't given a wrong date" {
-  expect printed_after("--zone UTC --on 9999-12-31", "data\r\t\r")
+  expect copy_after("data\r\t\r", "--zone UTC --on 9999-12-31")
     .ends_with("\n\nNo dates: the next turn isn't within the years 0000 to 9999.\n")
 }
 
-fn clock_at(time: Str) -> FakeClock { FakeClock { ms: samples.moment(time).ms() } }
+fn clock_at(time: Str) -> FakeClock { FakeClock { ms: moment(time).ms() } }
 
 test "without --on, the next turn counts from now" with Clock = clock_at("2027-01-07T12:34:56Z") {
-  expect printed_after("--zone UTC", copy_longest).ends_with("\n\n{sunday_dates}")
+  expect copy_after(copy_longest, "--zone UTC").ends_with("\n\n{sunday_dates}")
 }
 
 test "a turn that began 30 seconds ago isn't next" with Clock = clock_at("2027-01-10T22:00:30Z") {
-  expect printed_after("--zone UTC", copy_longest)
+  expect copy_after(copy_longest, "--zone UTC")
     .contains("\nNext turn: 2027-01-17 22:00 to 2027-01-18 02:00 (UTC)\n")
 }
 
 test "a copy has dates only in the plain view" with Clock = clock_at("2027-01-07T12:34:56Z") {
   options = "--zone UTC --until 2027-12-31"
   if each(true, false) {
-    text = printed_after(options, copy_longest)
+    text = copy_after(copy_longest, options)
     expect text.contains("through every clock change") and not text.contains("Next turn")
   } else {
-    expect printed_after(options, "{copy_longest}{ctrl_t}\r").ends_with("\n\n{sunday_dates}")
+    expect copy_after("{copy_longest}{ctrl_t}\r", options).ends_with("\n\n{sunday_dates}")
   }
 }
 
 const begun_line =
   "No dates: that turn has already begun. Start the finder again for the next one.\n"
 
-// Starts at `started`, adds the system and goes to its windows. Then sets the clock to each step's
-// time, and presses its keys. Returns what's printed on quitting.
-fn printed_later(system: Str, options: Str, started: Str, steps: [(Str, Str)]) -> Text {
-  run_as_written()
-  Fs.files["systems.csv"] = copy "name,zone,hours\n{system}".bytes
-  Env.arguments = "systems.csv --zone UTC {options}".words().map(word => Text(word))
-  Stdin.after(500ms, "\r\t")
-  Stdin.after(1s * (steps.size + 1), ctrl_q)
-
-  var now = samples.moment(started)
-  with Clock = FakeClock { ms: now.ms(), frozen: true } {
-    for at, (time, keys) in steps {
-      Clock.jump_after(1s * (at + 1), samples.moment(time) - now)
-      Stdin.after(1s * (at + 1) + 500ms, keys)
-      now = samples.moment(time)
-    }
-
-    expect main() == 0
-  }
-
+// Starts at `started`, adds the system and goes to its windows, and then takes the steps. Returns
+// the last copy, as it's printed on quitting.
+fn copy_later(started: Moment, steps: [(Moment, Str)], options: Str, system: Str) -> Text {
+  all_steps: List<(Moment, Str)> = [(started, "\r\t")] + steps
+  expect run_over_time(started, all_steps, "--zone UTC {options}", system) == 0
   printed_at_end()
 }
+
+fn today_at(time: Str) -> Moment { moment("2027-01-07T{time}Z") }
 
 const brief_system = "a,UTC,Thu 14:36-14:37"
 
@@ -441,14 +387,14 @@ test "a copy has no dates once its turn has begun, unless --on gave the day" {
 
     {ending}
     """
-  expect printed_later(brief_system, options, "2027-01-07T14:34:00Z", [(time, "\r")])
+  expect copy_later(today_at("14:34:00"), [(moment(time), "\r")], options, brief_system)
     .ends_with(text)
-  expect Stdout.out.contains("\x1b]52;c;{codec.base64(text)}")
+  expect sent_to_clipboard() == [text]
 }
 
 test "a copy that I've made keeps its dates" {
-  steps = [("2027-01-07T14:36:00Z", "\r"), ("2027-01-07T14:40:00Z", each("", "\r", "\r\t"))]
-  expect printed_later(brief_system, "", "2027-01-07T14:34:00Z", steps).ends_with(brief_dates)
+  steps = [(today_at("14:36:00"), "\r"), (today_at("14:40:00"), each("", "\r", "\r\t"))]
+  expect copy_later(today_at("14:34:00"), steps, "", brief_system).ends_with(brief_dates)
 }
 
 test "a copy that has no dates for another reason stays as it is" {
@@ -461,8 +407,8 @@ test "a copy that has no dates for another reason stays as it is" {
       "Sun 17:00-Sun 21:00  a  America/New_York, UTC-04:00",
     ),
   )
-  steps = [("2027-04-01T00:00:00Z", "\r")]
-  expect printed_later("a,America/New_York,{allowed}", options, "2027-03-13T00:00:00Z", steps)
+  steps = [(moment("2027-04-01T00:00:00Z"), "\r")]
+  expect copy_later(moment("2027-03-13T00:00:00Z"), steps, options, "a,America/New_York,{allowed}")
     .ends_with("\n{ending}\n")
 }
 
@@ -476,16 +422,15 @@ test "whenever I copy, I'm given the turn's dates just if it hasn't begun" (
   lateness: [Steps; 3],
 ) {
   rules = rules_of(place.zone_name)
-  turn = samples.moment("2027-01-17T23:00:00Z")
+  turn = moment("2027-01-17T23:00:00Z")
   allowed = [turn, turn + 2h].map(at => rules.format("%a %R", at)).join("-")
   step = each(1ms, 1h, 100h)
   times = lateness.map(count => turn + step * count)
 
-  steps = times.map(time => "{time}")
   system = "a,{place.zone_name},{allowed}"
-  _ = printed_later(system, "", "{turn - 1s * early}", steps.map(time => (time[..], "\r\r")))
+  _ = copy_later(turn - 1s * early, times.map(time => (time, "\r\r")), "", system)
 
-  copies = clipboard_texts(Stdout.out.utf8_lossy())
+  copies = sent_to_clipboard()
   expect copies.size == times.size
   for at, text in copies {
     expect text.contains("\nNext turn: 2027-01-17 23:00 to ") == (times[at] <= turn)
@@ -493,19 +438,11 @@ test "whenever I copy, I'm given the turn's dates just if it hasn't begun" (
   }
 }
 
-// Returns the copy of the longest window, with all of these systems in the set.
-fn copy_for(systems: [Str], options: Str) -> Text {
-  Fs.files["systems.csv"] = copy "name,zone,hours\n{systems.join("\n")}".bytes
-  Env.arguments = "systems.csv {options}".words().map(word => Text(word))
-  expect run_with_keys("{"\r".repeat(systems.size)}\t\r") == 0
-  printed_at_end()
-}
-
 test "a lasting table warns of each turn that a clock change cuts" {
-  systems = [
-    "build-farm,America/Los_Angeles,Fri 18:00-Mon 06:00; Wed 12:00-15:00",
-    "data-warehouse,UTC,Sat-Sun 00:00-24:00; Mon 00:00-03:00",
-  ]
+  systems = """
+    build-farm,America/Los_Angeles,Fri 18:00-Mon 06:00; Wed 12:00-15:00
+    data-warehouse,UTC,Sat-Sun 00:00-24:00; Mon 00:00-03:00
+    """
   expect copy_for(systems, "--zone UTC --on 2027-01-07 --until 2027-12-31").ends_with("""
     Weekly window of 49h: Sat 02:00-Mon 03:00 (UTC)
     Valid 2027-01-07 00:00 to the end of 2027-12-31, through every clock change
@@ -539,14 +476,14 @@ fn cuts_by_season(text: Str) -> List<List<Text>> {
 
 test "a change at either end of the window cuts no turn" {
   (allowed, is_cut) = each(("05:00-07:00", true), ("05:00-06:00", false), ("06:00-07:00", false))
-  systems = ["ny,America/New_York,Sun 00:00-04:00", "utc,UTC,Sun {allowed}"]
+  systems = "ny,America/New_York,Sun 00:00-04:00\nutc,UTC,Sun {allowed}"
   cuts: List<Text> = if is_cut { ["2027-11-07 06:00"] } else { [] }
   expect cuts_by_season(copy_for(systems, "--zone UTC --on 2027-10-01 --until 2027-12-31"))
     == [cuts, cuts]
 }
 
 test "a change of my own clock is judged by each season's own time for it" {
-  systems = ["ny,America/New_York,Sun 01:00-02:30", "utc,UTC,Sun 04:00-09:00"]
+  systems = "ny,America/New_York,Sun 01:00-02:30\nutc,UTC,Sun 04:00-09:00"
   text = copy_for(systems, "--zone America/New_York --on 2027-01-07 --until 2027-12-31")
   expect text.contains(": Sun 01:00-Sun 02:30 (") and text.contains("\nFrom 2027-11-07 01:00 to")
   expect cuts_by_season(text) == [["2027-03-14 02:00"], ["2027-11-07 02:00"], []]
@@ -554,14 +491,14 @@ test "a change of my own clock is judged by each season's own time for it" {
 
 test "the period's own ends cut no turn, even if a clock changes just then" {
   // On my clock, Berlin's change as 2027-03-28 starts, and as 2027-10-30 ends.
-  systems = ["a,Etc/GMT+1,Sat 12:00-Sun 12:00", "b,Europe/Berlin,all week"]
+  systems = "a,Etc/GMT+1,Sat 12:00-Sun 12:00\nb,Europe/Berlin,all week"
   text = copy_for(systems, "--zone Etc/GMT+1 --on 2027-03-28 --until 2027-10-30")
   expect cuts_by_season(text) == [[]]
 }
 
 // Returns the copy for a turn on the night that New York's clocks go back, at 06:00 UTC.
 fn copy_as_clocks_go_back(allowed: Str) -> Text {
-  systems = ["ny,America/New_York,Sun 00:00-04:00", "utc,UTC,Sun {allowed}"]
+  systems = "ny,America/New_York,Sun 00:00-04:00\nutc,UTC,Sun {allowed}"
   copy_for(systems, "--zone UTC --on 2027-11-01")
 }
 
@@ -588,11 +525,11 @@ test "a dated row has offsets just if the turn overlaps or touches the times tha
 }
 
 test "Ctrl-C prints nothing, even after a copy" {
-  expect run_with_keys("{two_copies}\x03") == 130 and not printed_at_end().contains("auth")
+  expect run("{two_copies}\x03") == 130 and not printed_at_end().contains("auth")
 }
 
 test "the terminal is put back after SIGTERM" {
-  run_as_written()  // If the signal were lost, the program would rightly keep running.
+  set_up("--on 2027-01-07", five_systems)
   Signals.after(1s, :term)
   _ = main()
   expect Terminal.mode is :normal and Signals.exit_signal == :term
@@ -600,5 +537,5 @@ test "the terminal is put back after SIGTERM" {
 
 test "it says so if there's no terminal" {
   Terminal.attached = false
-  expect run_with_keys("") == 1 and has_logged("can't use the terminal")
+  expect run("") == 1 and has_logged("can't use the terminal")
 }

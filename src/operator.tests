@@ -14,6 +14,7 @@ pub const down = "\x1b[B"
 pub const shift_tab = "\x1b[Z"
 pub const delete = "\x1b[3~"
 pub const escape = "\x1b"
+pub const ctrl_q = "\x11"
 pub const ctrl_t = "\x14"
 
 // What a terminal sends when this text is pasted.
