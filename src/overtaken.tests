@@ -1,10 +1,8 @@
-// Windows whose next turn ends after a clock change: their marks, and the warning in their copies.
+// Which windows are overtaken, as their marks show it.
 import extra/term_ui as ui
 import extra/tui
 import ./operator { Operator, delete, down, shift_tab, single_spaced, up, window_rows }
 import ./samples { gateway_and_queue, moment }
-
-const warning = "Warning: the clocks change before this window next ends. Check its times."
 
 const legend =
   "! = the clocks change before the window next ends. A later --on day shows the new times."
@@ -24,69 +22,23 @@ fn rows_for(zone_and_hours: Str, now: Str, zone_name: Str = "UTC") -> List<Text>
 
 fn has_legend(frame: tui.Frame) -> Bool { single_spaced(frame.text()).contains(legend) }
 
-test "an overtaken window is marked, and its copy has a warning" {
+test "an overtaken window is marked" {
   var operator = operator_on("2027-03-13")
   frame = operator.press("")
   expect window_rows(frame)
     == ["Tue 20:00-Tue 22:00 2h!", "Wed 20:00-Wed 22:00 2h!", "Sun 22:00-Mon 02:00 4h! longest"]
   expect has_legend(frame)
-
-  _ = operator.press("\r")
-  expect operator.app.copied == """
-    Weekly window of 4h: Sun 22:00-Mon 02:00 (UTC)
-    Valid 2027-03-13 00:00 to 2027-03-14 07:00 (clocks change: America/New_York)
-    Warning: the clocks change before this window next ends. Check its times.
-
-    Sun 17:00-Sun 21:00  auth-gateway  America/New_York, UTC-05:00
-    Mon 07:00-Mon 11:00  order-queue   Asia/Tokyo, UTC+09:00
-
-    No dates: the clock change puts the next turn outside auth-gateway's hours.
-
-    """
 }
 
-test "an overtaken window keeps its dates if every system still allows it, or else says why" {
-  (now, zone_name, system, ending) = each(
-    (
-      "2027-03-13",
-      "UTC",
-      "America/New_York,all week",
-      "Next turn: 2027-03-14 10:00 to 2027-03-14 12:00 (UTC)\n2027-03-14 10:00 to 2027-03-14 12:00  a\n2027-03-14 06:00 to 2027-03-14 08:00  b",
-    ),
-    (
-      "2027-03-27",
-      "Europe/Berlin",
-      "UTC,all week",
-      "No dates: my own clock is changed before the next turn ends.",
-    ),
-    (
-      "1916-06-30",
-      "UTC",
-      "America/Santiago,all week",
-      "No dates: by then, b's zone isn't a whole number of minutes from UTC.",
-    ),
-  )
-  systems = "a,UTC,Sun 10:00-12:00\nb,{system}"
-  var operator =
-    Operator.new(now: moment("{now}T00:00:00Z"), zone_name: zone_name, systems: systems)
-  _ = operator.press("\r\r\t\r")
-  expect operator.app.copied.contains(warning) and operator.app.copied.ends_with("\n\n{ending}\n")
-}
-
-test "the marks and the warning go with the system whose clock changes" {
+test "the marks go with the system whose clock changes" {
   var operator = operator_on("2027-03-13")
   frame = operator.press("\r\r\t{up}{delete}")
   expect window_rows(frame).size == 3 and not frame.text().contains("!")
-  _ = operator.press("{shift_tab}\r")
-  expect operator.app.copied.contains("(no clock change is due)\n\n")
 }
 
-test "a window that comes around before the change has no mark and no warning" {
+test "a window that comes around before the change has no mark" {
   var operator = operator_on("2027-03-10")
   expect window_rows(operator.press("")).map(row => row.contains("!")) == [true, false, true]
-  _ = operator.press("{up}\r")
-  expect operator.app.copied.contains("Wed 20:00-Wed 22:00 (UTC)")
-  expect not operator.app.copied.contains(warning)
 }
 
 test "a window that's under way counts from its following start" {

@@ -2,7 +2,7 @@
 import clock { FakeClock }
 import ./main { printed_at_end, run, run_over_time, sent_to_clipboard }
 import ./operator { ctrl_t, delete, shift_tab, up }
-import ./samples { gateway_and_queue, moment, rules_of }
+import ./samples { five_systems, gateway_and_queue, moment, rules_of }
 
 with main
 
@@ -39,9 +39,95 @@ fn copy_later(started: Moment, steps: [(Moment, Str)], options: Str, system: Str
   last_copy()
 }
 
-const copy_longest = "auth\roq\r\t\r"
+// ---- A plain copy
+
+test "Enter copies the selected window, in each system's local time" {
+  keys = "auth\roq\rbdb\r\t{up}\r"
+  expect copy_after(keys, "--zone UTC --on 2027-01-07", five_systems) == """
+    Weekly window of 2h: Wed 20:00-Wed 22:00 (UTC)
+    Valid 2027-01-07 00:00 to 2027-03-14 07:00 (clocks change: America/New_York)
+
+    Wed 15:00-Wed 17:00  auth-gateway  America/New_York, UTC-05:00
+    Thu 05:00-Thu 07:00  order-queue   Asia/Tokyo, UTC+09:00
+    Wed 21:00-Wed 23:00  billing-db    Europe/Berlin, UTC+01:00
+
+    Next turn: 2027-01-13 20:00 to 2027-01-13 22:00 (UTC)
+    2027-01-13 15:00 to 2027-01-13 17:00  auth-gateway
+    2027-01-14 05:00 to 2027-01-14 07:00  order-queue
+    2027-01-13 21:00 to 2027-01-13 23:00  billing-db
+
+    """
+}
+
+test "each copy is of the window and the set as they are then" {
+  keys = "oq\r\t\r\r{up}\r\rauth\r\t{up}\r"
+  _ = copy_after(keys, "--zone UTC --on 2027-01-07", five_systems)
+  expect sent_to_clipboard() == [
+    """
+      Weekly window of 6h: Sun 21:00-Mon 03:00 (UTC)
+      Valid from 2027-01-07 00:00 (no clock change is due)
+
+      Mon 06:00-Mon 12:00  order-queue  Asia/Tokyo, UTC+09:00
+
+      Next turn: 2027-01-10 21:00 to 2027-01-11 03:00 (UTC)
+      2027-01-11 06:00 to 2027-01-11 12:00  order-queue
+
+      """,
+    """
+      Weekly window of 3h: Wed 19:00-Wed 22:00 (UTC)
+      Valid from 2027-01-07 00:00 (no clock change is due)
+
+      Thu 04:00-Thu 07:00  order-queue  Asia/Tokyo, UTC+09:00
+
+      Next turn: 2027-01-13 19:00 to 2027-01-13 22:00 (UTC)
+      2027-01-14 04:00 to 2027-01-14 07:00  order-queue
+
+      """,
+    """
+      Weekly window of 2h: Wed 20:00-Wed 22:00 (UTC)
+      Valid 2027-01-07 00:00 to 2027-03-14 07:00 (clocks change: America/New_York)
+
+      Thu 05:00-Thu 07:00  order-queue   Asia/Tokyo, UTC+09:00
+      Wed 15:00-Wed 17:00  auth-gateway  America/New_York, UTC-05:00
+
+      Next turn: 2027-01-13 20:00 to 2027-01-13 22:00 (UTC)
+      2027-01-14 05:00 to 2027-01-14 07:00  order-queue
+      2027-01-13 15:00 to 2027-01-13 17:00  auth-gateway
+
+      """,
+  ]
+}
+
+const warning = "Warning: the clocks change before this window next ends. Check its times."
+
+test "an overtaken window's copy has a warning" {
+  expect copy_for(gateway_and_queue, "--zone UTC --on 2027-03-13") == """
+    Weekly window of 4h: Sun 22:00-Mon 02:00 (UTC)
+    Valid 2027-03-13 00:00 to 2027-03-14 07:00 (clocks change: America/New_York)
+    Warning: the clocks change before this window next ends. Check its times.
+
+    Sun 17:00-Sun 21:00  auth-gateway  America/New_York, UTC-05:00
+    Mon 07:00-Mon 11:00  order-queue   Asia/Tokyo, UTC+09:00
+
+    No dates: the clock change puts the next turn outside auth-gateway's hours.
+
+    """
+}
+
+test "the warning goes with the system whose clock changes" {
+  moves = "\r\r\t{up}{delete}{shift_tab}"
+  expect copy_for(gateway_and_queue, "--zone UTC --on 2027-03-13", moves)
+    .contains("(no clock change is due)\n\n")
+}
+
+test "a window that comes around before the change has no warning" {
+  text = copy_for(gateway_and_queue, "--zone UTC --on 2027-03-10", up)
+  expect text.contains("Wed 20:00-Wed 22:00 (UTC)") and not text.contains(warning)
+}
 
 // ---- The dates at the end of a plain copy
+
+const copy_longest = "auth\roq\r\t\r"
 
 const sunday_dates = """
   Next turn: 2027-01-10 22:00 to 2027-01-11 02:00 (UTC)
@@ -105,6 +191,31 @@ test "all week has no dates" {
     all week  edge-cache  America/Sao_Paulo, UTC-03:00
 
     """)
+}
+
+test "an overtaken window keeps its dates if every system still allows it, or else says why" {
+  (day, zone_name, system, ending) = each(
+    (
+      "2027-03-13",
+      "UTC",
+      "America/New_York,all week",
+      "Next turn: 2027-03-14 10:00 to 2027-03-14 12:00 (UTC)\n2027-03-14 10:00 to 2027-03-14 12:00  a\n2027-03-14 06:00 to 2027-03-14 08:00  b",
+    ),
+    (
+      "2027-03-27",
+      "Europe/Berlin",
+      "UTC,all week",
+      "No dates: my own clock is changed before the next turn ends.",
+    ),
+    (
+      "1916-06-30",
+      "UTC",
+      "America/Santiago,all week",
+      "No dates: by then, b's zone isn't a whole number of minutes from UTC.",
+    ),
+  )
+  text = copy_for("a,UTC,Sun 10:00-12:00\nb,{system}", "--zone {zone_name} --on {day}")
+  expect text.contains(warning) and text.ends_with("\n\n{ending}\n")
 }
 
 test "a turn after the year 9999 isn't given a wrong date" {

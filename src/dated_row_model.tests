@@ -1,4 +1,5 @@
-// Reads a system's dated row back as its team would, for turns around real clock changes.
+// Reads a system's dated row back with a model of how its team would, for turns around real clock
+// changes.
 import zone { Zone }
 import ./hours
 import ./operator { Operator }
