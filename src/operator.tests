@@ -5,7 +5,7 @@ import extra/term_ui as ui
 import extra/tui
 import ./app { App }
 import ./period { Period }
-import ./samples { clock_at, empty_finder, five_systems, winter }
+import ./samples { clock_at, clock_on, date, empty_finder, five_systems, winter }
 import ./styles
 import ./view
 
@@ -39,6 +39,16 @@ pub fn Operator.new(
   }
 }
 
+// As with `--on 2027-01-07 --until 2027-12-31`, but it starts in the plain view.
+pub fn Operator.for_2027(
+  systems: Str,
+  zone_name: Str = "UTC",
+  size: (Int, Int) = (80, 24),
+) -> Operator {
+  now = clock_on("2027-01-07", zone_name).read_at
+  Operator.new(size, now, zone_name, systems, date("2027-12-31"))
+}
+
 pub fn Operator.press(edit self, keys: Str) -> tui.Frame {
   @session.send_keys(keys)
   @session.render((edit provider) => with ui.View = edit provider { view.show(edit @app) })
@@ -46,6 +56,17 @@ pub fn Operator.press(edit self, keys: Str) -> tui.Frame {
 
 pub fn Operator.set(self) -> List<Text> {
   List.filled_by(@app.finder.chosen.size, position => @app.finder.member(position).name)
+}
+
+pub fn screen_after(keys: Str) -> tui.Frame {
+  var operator = Operator.new()
+  operator.press(keys)
+}
+
+pub fn set_after(keys: Str) -> List<Text> {
+  var operator = Operator.new()
+  _ = operator.press(keys)
+  operator.set()
 }
 
 // Returns the cells of the strip that has this title.
@@ -62,6 +83,23 @@ pub fn window_rows(frame: tui.Frame) -> List<Text> {
     .filter_map(line => single_spaced((try line.cut_text("││").1).trim_suffix("│")))
     .filter(row => not row.is_empty())
 }
+
+pub fn text_in_style(frame: tui.Frame, has_style: fn(tui.Style) -> Bool) -> Text {
+  frame.runs()
+    .flat_map(row => row.filter(run => has_style(run.style)))
+    .map(run => run.text)
+    .join("")
+}
+
+// A row may be wrapped anywhere, so this leaves out all spacing.
+pub fn expect_highlighted(frame: tui.Frame, text: Str) {
+  expect ui.highlighted_text(frame).words().list().join("") == text.replace(" ", "")
+}
+
+const legend =
+  "! = the clocks change before the window next ends. A later --on day shows the new times."
+
+pub fn has_legend(frame: tui.Frame) -> Bool { single_spaced(frame.text()).contains(legend) }
 
 // Returns each text that this output to a terminal puts on the clipboard, by OSC 52.
 pub fn clipboard_texts(output: Str) -> List<Text> {

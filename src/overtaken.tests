@@ -1,11 +1,6 @@
 // Which windows are overtaken, as their marks show it.
-import extra/term_ui as ui
-import extra/tui
-import ./operator { Operator, delete, down, shift_tab, single_spaced, up, window_rows }
+import ./operator { Operator, delete, has_legend, up, window_rows }
 import ./samples { gateway_and_queue, moment }
-
-const legend =
-  "! = the clocks change before the window next ends. A later --on day shows the new times."
 
 // Both systems are in the set, and the focus is on the windows.
 fn operator_on(date: Str) -> Operator {
@@ -19,8 +14,6 @@ fn rows_for(zone_and_hours: Str, now: Str, zone_name: Str = "UTC") -> List<Text>
   var operator = Operator.new(now: moment(now), zone_name: zone_name, systems: systems)
   window_rows(operator.press("a\r"))
 }
-
-fn has_legend(frame: tui.Frame) -> Bool { single_spaced(frame.text()).contains(legend) }
 
 test "an overtaken window is marked" {
   var operator = operator_on("2027-03-13")
@@ -85,31 +78,4 @@ test "a window that starts just as the clocks are read isn't under way, but is a
 test "a long window can be overtaken by a change that's more than a week away" {
   expect rows_for("America/New_York,Mon 00:00-Sun 12:00", "2027-03-02T00:00:00Z")
     == ["Mon 05:00-Sun 17:00 156h! longest"]
-}
-
-test "the marks and what they mean can be read in full from 44 by 24 up" {
-  // There are more windows than fit, and the longest has the widest length there is.
-  allowed = "Mon 00:01-Fri 04:20; Sat-Sun 01:00-02:30; Sat-Sun 05:00-05:05; Sat-Sun 12:00-13:00; Sat-Sun 22:00-23:00"
-  systems = "a,America/North_Dakota/New_Salem,{allowed}"
-  var operator =
-    Operator.new((each(44..=120), 24), now: moment("2027-03-13T00:00:00Z"), systems: systems)
-  frame = operator.press("a\r\t")
-  expect single_spaced(ui.highlighted_text(frame)) == "Mon 06:01-Fri 10:20 100h 19m! longest"
-  expect has_legend(frame)
-
-  // The legend stays, though this window has no mark.
-  next_frame = operator.press(down)
-  expect single_spaced(ui.highlighted_text(next_frame)) == "Sat 07:00-Sat 08:30 1h 30m"
-  expect has_legend(next_frame)
-}
-
-test "the legend leaves room for a long name that Enter or Delete would act on" {
-  name = "x".repeat(60)
-  systems = "{name},America/North_Dakota/New_Salem,Mon 01:00-02:00\n{name}2,UTC,never"
-  var operator =
-    Operator.new((each(44..=80), 24), now: moment("2027-03-13T00:00:00Z"), systems: systems)
-  for (keys, highlighted) in [("\r", "{name}2"), (shift_tab, name)] {
-    frame = operator.press(keys)
-    expect has_legend(frame) and ui.highlighted_text(frame).words().list().join("") == highlighted
-  }
 }

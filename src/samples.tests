@@ -61,3 +61,10 @@ pub const gateway_and_queue = """
   auth-gateway,America/New_York,Sun 17:00-21:00; Tue-Thu 15:00-17:00
   order-queue,Asia/Tokyo,Mon 06:00-12:00; Wed-Thu 04:00-07:00
   """
+
+// With `uneven` alone in the set, the longest window is neither the first nor the last, and a later
+// one ties with it. `weekend` leaves only the last.
+pub const uneven_systems = """
+  uneven,UTC,Mon 03:00-06:00; Wed 03:00-09:00; Fri 03:00-09:00; Sun 03:00-06:00
+  weekend,UTC,Sat-Sun 00:00-24:00
+  """

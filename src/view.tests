@@ -1,187 +1,16 @@
-import unicode
+// The list of windows, the lines below it and the screen as a whole. The search is in search.tests,
+// the strips and the set in week_view.tests, and the dialogs in dialog.tests.
 import ./operator {
-  Operator, delete, down, escape, paste, shift_tab, single_spaced, strip_of, up, window_rows,
+  Operator, ctrl_t, delete, down, expect_highlighted, has_legend, screen_after, shift_tab,
+  single_spaced, strip_of, text_in_style, up, window_rows,
 }
-import ./samples
-
-fn screen_after(keys: Str) -> tui.Frame {
-  var operator = Operator.new()
-  operator.press(keys)
-}
-
-fn set_after(keys: Str) -> List<Text> {
-  var operator = Operator.new()
-  _ = operator.press(keys)
-  operator.set()
-}
-
-fn text_in_style(frame: tui.Frame, has_style: fn(tui.Style) -> Bool) -> Text {
-  frame.runs()
-    .flat_map(row => row.filter(run => has_style(run.style)))
-    .map(run => run.text)
-    .join("")
-}
-
-test "Enter adds the best match, and clears the way for the next" {
-  expect set_after("bdb\roq\r") == ["billing-db", "order-queue"]
-}
-
-test "typing a system's whole name adds that system, and not one like it" {
-  (other, wanted) =
-    each(("rack 1 row 12", "rack 12 row 1"), ("node-1", "node 1"), ("resume", "résumé"))
-  var operator = Operator.new(systems: "{other},UTC,never\n{wanted},UTC,never")
-  _ = operator.press("{wanted}\r")
-  expect operator.set() == [wanted]
-}
-
-// Returns the rows of the search's matches.
-fn match_rows(frame: tui.Frame) -> List<Text> {
-  screen = frame.text()
-  rows = screen.lines().filter_map(line => {
-    (left, right) = line.cut_text("││")
-    if right is none { none } else { Text(left.trim_prefix("│").trim()) }
-  })
-
-  rows[1..].filter(row => not row.is_empty())
-}
-
-fn operator_with(names: [Str]) -> Operator {
-  rows = names.map(name => "{name},UTC,Mon 01:00-02:00; Sat 01:00-04:00")
-  Operator.new(systems: rows.join("\n"))
-}
-
-test "a whole name that's in the set is listed first, and Enter on it only clears the search" {
-  var operator = operator_with(["db", "db-replica"])
-  expect match_rows(operator.press("db\rdb")) == ["db (in the set)", "db-replica"]
-  expect match_rows(operator.press("\r")) == ["db-replica"]
-  expect operator.app.typed.is_empty() and operator.set() == ["db"]
-  _ = operator.press("db{down}\r")
-  expect operator.set() == ["db", "db-replica"]
-}
-
-test "a whole name in another case is listed first" {
-  var operator = operator_with(["db", "DB-replica"])
-  expect match_rows(operator.press("DB")) == ["db", "DB-replica"]
-  _ = operator.press("\r")
-  expect operator.set() == ["db"]
-  _ = operator.press("DB\r")
-  expect operator.set() == ["db"] and operator.app.typed.is_empty()
-}
-
-test "entering a name that's in the set leaves the window and the system that I selected" {
-  var operator = operator_with(["db", "mail", "db-replica"])
-  before = operator.press("db\rmail\r\t{up}\t{up}\t")
-  expect operator.press("db\r").runs() == before.runs()
-  expect operator.app.selected_window == 0 and operator.app.selected_member == 0
-}
-
-test "a whole name can be added again once its system is removed" {
-  var operator = operator_with(["db", "db-replica"])
-  expect match_rows(operator.press("db\rdb{shift_tab}{delete}")) == ["db", "db-replica"]
-}
-
-// With so few pieces, names often match each other.
-table Piece | letters: Str {
-  small     | "d"
-  capital   | "D"
-  accented  | "é"
-  sharp     | "ß"
-  space     | " "
-  dash      | "-"
-}
-
-data Listed { pieces: [Piece; 2], is_short: Bool, is_in_set: Bool }
-
-test "a whole name and Enter add no other system, whatever its case, the set and the focus" (
-  drawn: [Listed; 5],
-  is_pasted: Bool,
-  tabs: [Bool; 2],
-) {
-  var names = Map<Text, (Text, Bool)>()
-  for listed in drawn {
-    letters = listed.pieces.map(piece => piece.letters)
-    name = Text("d{letters.first_items(if listed.is_short { 1 } else { 2 }).join("")}".trim())
-    names[unicode.name_key(name)] = (name, listed.is_in_set)
-  }
-
-  systems = names.values()
-  var operator = operator_with(systems.map(system => system.0[..]))
-
-  // The set is chosen with the arrows alone, from the end of the list.
-  for at, (_, is_in_set) in reverse systems {
-    if is_in_set { _ = operator.press("{down.repeat(at)}\r") }
-  }
-
-  for (name, _) in systems {
-    for typed in [unicode.upper(name), unicode.lower(name), name] {
-      var wanted = operator.set()
-      wanted.push_unique(name)
-      moves = "\t".repeat(tabs.count(is_pressed => is_pressed))
-      _ = operator.press("{moves}{if is_pasted { paste(typed) } else { typed }}\r")
-      expect operator.set() == wanted and operator.app.typed.is_empty()
-    }
-  }
-}
-
-test "the arrows choose another match, until more is typed" {
-  expect set_after("bil{down}\r") == ["billing-web"]
-  expect set_after("bil{down}l\r") == ["billing-db"]
-}
-
-test "Enter adds the match that's highlighted" {
-  keys = "b{down.repeat(each(0..2))}"
-  expect set_after("{keys}\r") == [ui.highlighted_text(screen_after(keys)).trim()]
-}
-
-test "a system in the set isn't offered again" {
-  expect set_after("bil\rbil\rbil\r") == ["billing-db", "billing-web"]
-}
-
-test "letters that match nothing add nothing, and Esc clears them" {
-  expect set_after("zz\r").is_empty() and screen_after("zz\r").text().contains("No system")
-  expect screen_after("zz{escape}").text().contains("payroll")
-}
-
-test "the matched letters are highlighted" {
-  expect text_in_style(screen_after("ordq"), style => style.color is :cyan and style.underline)
-    == "ordq"
-  expect text_in_style(screen_after("PAYROLL"), style => style.color is :cyan and style.underline)
-    == "payroll"
-  expect highlight("café-db", fuzzy.query("ed")).map(run => run.text) == ["caf", "é", "-", "d", "b"]
-}
+import ./samples { gateway_and_queue, moment, uneven_systems }
 
 test "the windows are listed, and the longest is selected" {
   frame = screen_after("auth\roq\r\t")
   expect frame.text().contains("Wed 20:00-Wed 22:00       2h  ")
   expect ui.highlighted_text(frame).trim() == "Sun 22:00-Mon 02:00       4h  longest"
 }
-
-test "the strips show the shared, longest and selected windows, and each system's hours" {
-  frame = screen_after("auth\roq\r\t{up}")
-  expect frame.text().contains("Mon     Tue     Wed     Thu     Fri     Sat     Sun")
-  expect strip_of(frame, "Shared") == "▒·······┊·······┊·····▒▒┊·······┊·······┊·······┊······▒"
-  expect strip_of(frame, "Longest") == "▒·······┊·······┊·······┊·······┊·······┊·······┊······▒"
-  expect strip_of(frame, "Selected") == "┊·······┊·······┊·····▒▒┊·······┊·······┊·······┊·······"
-  expect strip_of(frame, "order-queue")
-    == "█·······┊·······┊·····▒▒┊·······┊·······┊·······┊······█"
-}
-
-test "a system's strip is in the operator's zone" {
-  var operator = Operator.new(zone_name: "Asia/Kolkata")
-  frame = operator.press("oq\r")
-  expect frame.text().contains("Week in Asia/Kolkata, UTC+05:30")
-
-  // In Kolkata, those hours are Mon 02:30-08:30 and Thu 00:30-03:30.
-  expect strip_of(frame, "order-queue")
-    == "▒█▒·····┊·······┊·······▒▒······┊·······┊·······┊·······"
-}
-
-// With `uneven` alone in the set, the longest window is neither the first nor the last, and a later
-// one ties with it. `weekend` leaves only the last.
-const uneven_systems = """
-  uneven,UTC,Mon 03:00-06:00; Wed 03:00-09:00; Fri 03:00-09:00; Sun 03:00-06:00
-  weekend,UTC,Sat-Sun 00:00-24:00
-  """
 
 test "the first of the longest windows is marked and drawn, whichever is selected" {
   var operator = Operator.new(systems: uneven_systems)
@@ -197,39 +26,11 @@ test "removing a system selects the longest window" {
   expect ui.highlighted_text(frame).trim() == "Wed 03:00-Wed 09:00       6h  longest"
 }
 
-test "a wider screen has finer strips" {
-  var operator = Operator.new((200, 24))
-  frame = operator.press("auth\roq\r")
-  expect frame.text().contains("█ = 1h") and strip_of(frame, "Longest").starts_with("██·")
-  expect strip_of(frame, "Longest").ends_with("·██")
-}
-
-test "at any width, the whole week is drawn, with each day's name above its first cell" {
-  var operator = Operator.new((each(26..360), 24))
-  screen = operator.press("").text()
-  [_, headings, shared, ..] = screen.lines().map(line => line.char_list()) else panic("too short")
-
-  // The set is empty, so the strip has nothing but a mark where each day starts, and dots.
-  monday = shared.find('┊') else panic("there's no strip")
-  day_columns = shared.count(char => char is '┊' | '·') / 7
-  expect strip_of(operator.press(""), "Shared") == ("┊" + "·".repeat(day_columns - 1)).repeat(7)
-  expect screen.contains("█ = {hours.format_length(24 * 60 / day_columns)}")
-  for day, name in ["Mon", "Tue", "Wed", "Thu", "Fri", "Sat", "Sun"] {
-    expect headings[monday + day * day_columns..].first_items(min(day_columns, 3))
-      == name.first_bytes(day_columns).char_list()
-  }
-}
-
 test "the shared windows and the longest stand out by their colors" {
   var operator = Operator.new(systems: uneven_systems)
   frame = operator.press("une\r")
   expect text_in_style(frame, style => style.color is :green) == "██████"
   expect text_in_style(frame, style => style.color is :yellow) == "██ longest"
-}
-
-test "a narrow screen still has room to search" {
-  var operator = Operator.new((50, 24))
-  expect operator.press("bweb").text().contains("billing-web")
 }
 
 test "a narrow screen still says which window is longest, and how long it is" {
@@ -238,19 +39,8 @@ test "a narrow screen still says which window is longest, and how long it is" {
   expect rows.join(" ").contains("Sat 21:00-Mon 03:00 30h longest")
 }
 
-test "two long names that begin alike can be told apart" {
-  name = "payments.production.eu-west-1.example.com"
-  var operator = Operator.new(systems: "{name}-a,UTC,never\n{name}-b,UTC,never")
-  expect operator.press("\r\r\t").text().contains("{name}-b")
-}
-
 type Width = Int where 44 <= it <= 200
 type NameLength = Int where 1 <= it <= 60
-
-// A row may be wrapped anywhere, so this leaves out all spacing.
-fn expect_highlighted(frame: tui.Frame, text: Str) {
-  expect ui.highlighted_text(frame).words().list().join("") == text.replace(" ", "")
-}
 
 test "whatever Enter or Delete would act on is shown in full" (width: Width, length: NameLength) {
   set_time_limit(120s)
@@ -279,78 +69,12 @@ test "whatever Enter or Delete would act on is shown in full" (width: Width, len
   }
 }
 
-test "a long name is shown in full with its note that it's in the set, from 44 by 24 up" {
-  name = "x".repeat(60)
-  var operator = Operator.new((each(44..=80), 24), systems: "{name},UTC,never")
-  expect_highlighted(operator.press("\r{paste(name)}"), "{name} (in the set)")
-}
-
-test "the selected system's name is in reverse, but not its strip" {
-  expect ui.highlighted_text(screen_after("auth\roq\r{shift_tab}")).trim() == "order-queue"
-}
-
-test "Delete removes the system that's highlighted, and then highlights its neighbor" {
-  (moves, removed, next) = each(
-    ("", "payroll", "order-queue"),
-    (up, "order-queue", "payroll"),
-    (up + up, "auth-gateway", "order-queue"),
-  )
-  var operator = Operator.new()
-  expect ui.highlighted_text(operator.press("auth\roq\rpay\r{shift_tab}{moves}")).trim() == removed
-  expect ui.highlighted_text(operator.press(delete)).trim() == next
-  expect operator.set().size == 2 and not operator.set().has(removed)
-}
-
 test "removing a system widens the windows" {
   var operator = Operator.new()
   expect operator.press("auth\roq\rpay\r").text().contains("No minute is allowed")
   expect operator.press("{shift_tab}{delete}").text().contains("Sun 22:00-Mon 02:00")
   expect operator.press("{up}\x7f").text().contains("Sun 21:00-Mon 03:00")
   expect operator.set() == ["order-queue"]
-}
-
-test "a name can be typed wherever the focus is, and a removed system can come back" {
-  expect set_after("auth\r\tqueue\r") == ["auth-gateway", "order-queue"]
-  expect set_after("auth\roq\r{shift_tab}{delete}oq\r") == ["auth-gateway", "order-queue"]
-  expect set_after("auth\r{shift_tab}{delete}{delete}Pay{escape}").is_empty()
-}
-
-test "a name can be pasted while the focus is on the windows" {
-  expect set_after("auth\r\t{paste("payroll")}\r") == ["auth-gateway", "payroll"]
-  expect ScreenIo.write never called
-}
-
-test "Esc clears the search while the focus is on the windows" {
-  expect screen_after("auth\rzz\t{escape}").text().contains("payroll")
-}
-
-test "the search takes the same input wherever the focus is" {
-  input = each(
-    "l",
-    "é",
-    " ",
-    escape,
-    paste("ling"),
-    paste("ling\r\n"),
-    paste("ling\rdb\nweb\r\n\r\n"),
-    paste(" a\tb\x1b[2J\x07 "),
-  )
-  var in_search = Operator.new(), elsewhere = Operator.new()
-  _ = in_search.press("auth\rbil{input}")
-  _ = elsewhere.press("auth\rbil{each("\t", shift_tab)}{input}")
-  expect elsewhere.app.typed == in_search.app.typed
-  expect elsewhere.app.matches.size == in_search.app.matches.size
-  expect elsewhere.set() == ["auth-gateway"]
-
-  // So Enter adds the match.
-  if input != escape { expect elsewhere.session.focused_name() == "search" }
-}
-
-test "nothing reaches the search while a copy is shown" {
-  var operator = Operator.new()
-  _ = operator.press("auth\rzz\t\r{each("a", paste("a"))}")
-  _ = operator.press(escape)
-  expect operator.app.typed == "zz" and operator.session.focused_name() == "windows"
 }
 
 test "the screen says how long the windows hold, and warns in their last week" {
@@ -362,41 +86,43 @@ test "the screen says how long the windows hold, and warns in their last week" {
     .contains("Valid 2027-01-07 12:00 to 2027-03-14 07:00 (clocks change: America/New_York)")
   expect text_in_style(frame, style => style.color is :red).is_empty()
 
-  var operator = Operator.new(now: samples.moment("2027-03-10T00:00:00Z"))
+  var operator = Operator.new(now: moment("2027-03-10T00:00:00Z"))
   expect text_in_style(operator.press("auth\r"), style => style.color is :red).starts_with("Valid")
 }
 
 test "the warning begins just seven days before a clock change" {
-  week_before = samples.moment("2027-03-07T07:00:00Z")
+  week_before = moment("2027-03-07T07:00:00Z")
   (now, is_red) = each((week_before - 1m, false), (week_before, true))
   var operator = Operator.new(now: now)
   red_text = text_in_style(operator.press("auth\r"), style => style.color is :red)
   expect red_text.starts_with("Valid") == is_red
 }
 
-test "Enter shows all of the copy, and Esc closes it" {
-  var operator = Operator.new()
-  frame = operator.press("auth\roq\rbdb\r\t{up}\r")
-  expect operator.app.copied.starts_with("Weekly window of 2h: Wed 20:00-Wed 22:00")
-  expect operator.app.copied.lines().all(line => frame.text().contains(line))
-  expect not operator.press(escape).text().contains("Local times")
+test "the marks and what they mean can be read in full from 44 by 24 up" {
+  // There are more windows than fit, and the longest has the widest length there is.
+  allowed = "Mon 00:01-Fri 04:20; Sat-Sun 01:00-02:30; Sat-Sun 05:00-05:05; Sat-Sun 12:00-13:00; Sat-Sun 22:00-23:00"
+  systems = "a,America/North_Dakota/New_Salem,{allowed}"
+  var operator =
+    Operator.new((each(44..=120), 24), now: moment("2027-03-13T00:00:00Z"), systems: systems)
+  frame = operator.press("a\r\t")
+  expect single_spaced(ui.highlighted_text(frame)) == "Mon 06:01-Fri 10:20 100h 19m! longest"
+  expect has_legend(frame)
+
+  // The legend stays, though this window has no mark.
+  next_frame = operator.press(down)
+  expect single_spaced(ui.highlighted_text(next_frame)) == "Sat 07:00-Sat 08:30 1h 30m"
+  expect has_legend(next_frame)
 }
 
-test "Page Down reaches the dates of a copy that's too tall for the screen" {
-  rows = List.filled_by(12, number => "system-{number},UTC,Sat 01:00-02:00")
-  var operator = Operator.new((each(44, 80), 24), systems: rows.join("\n"))
-  top = operator.press("{"\r".repeat(12)}\t\r")
-  expect top.text().contains("Weekly window of 1h")
-  bottom = operator.press("\x1b[6~".repeat(4))
-  expect single_spaced(bottom.text().replace("│", "").replace("┃", ""))
-    .contains("2027-01-09 01:00 to 2027-01-09 02:00 system-11")
-}
-
-test "nothing is copied if nothing is shared" {
-  var operator = Operator.new()
-  _ = operator.press("auth\rpay\r\t\r\t\r")
-  expect operator.app.copied.is_empty()
-  expect ScreenIo.write never called
+test "the legend leaves room for a long name that Enter or Delete would act on" {
+  name = "x".repeat(60)
+  systems = "{name},America/North_Dakota/New_Salem,Mon 01:00-02:00\n{name}2,UTC,never"
+  var operator =
+    Operator.new((each(44..=80), 24), now: moment("2027-03-13T00:00:00Z"), systems: systems)
+  for (keys, highlighted) in [("\r", "{name}2"), (shift_tab, name)] {
+    frame = operator.press(keys)
+    expect has_legend(frame) and ui.highlighted_text(frame).words().list().join("") == highlighted
+  }
 }
 
 test "any keys, at any size, leave each selection in its list" (
@@ -414,5 +140,100 @@ test "any keys, at any size, leave each selection in its list" (
     expect app.selected_match < max(app.matches.size, 1)
     expect app.selected_member < max(app.finder.chosen.size, 1)
     expect app.selected_window < max(app.finder.windows.size, 1)
+  }
+}
+
+// ---- The lasting view, and Ctrl-T
+
+const lasting_rows: List<Text> = [
+  "Tue 20:00-Tue 21:00 1h",
+  "Wed 20:00-Wed 21:00 1h",
+  "Sun 22:00-Mon 01:00 3h longest",
+]
+
+const valid_line = "Valid 2027-01-07 00:00 to the end of 2027-12-31, through every clock change"
+
+fn highlighted(frame: tui.Frame) -> Text { single_spaced(ui.highlighted_text(frame)) }
+
+test "the lasting view lists the windows that last, and says for how long" {
+  var operator = Operator.for_2027(gateway_and_queue)
+  frame = operator.press("{ctrl_t}auth\roq\r\t")
+  expect window_rows(frame) == lasting_rows and frame.text().contains(valid_line)
+  expect highlighted(frame) == lasting_rows[2]
+
+  _ = operator.press("\r")
+  expect operator.app.copied.starts_with(
+    "Weekly window of 3h: Sun 22:00-Mon 01:00 (UTC)\n{valid_line}\n\nFrom "
+  )
+  expect ScreenIo.write.calls.map(call => call.args.text)
+    == [tui.copy_to_clipboard(operator.app.copied)]
+
+  expect highlighted(operator.press("\r\t{up}{delete}{shift_tab}"))
+    == "Sun 21:00-Mon 03:00 6h longest"
+}
+
+test "Ctrl-T selects the longest window, and the marks and the red line go and come back" {
+  var operator = Operator.new(now: moment("2027-03-08T00:00:00Z"), systems: gateway_and_queue)
+  plain = operator.press("auth\roq\r\t")
+  expect window_rows(plain).map(row => row.contains("!")) == [false, false, true]
+  expect plain.text().contains("! = the clocks change")
+  expect highlighted(operator.press(up + up)) == "Tue 20:00-Tue 22:00 2h"
+
+  frame = operator.press(ctrl_t)
+  expect window_rows(frame) == lasting_rows and highlighted(frame) == lasting_rows[2]
+  expect frame.text().contains("Valid 2027-03-08 00:00 to the end of 2028-03-07, through")
+  expect not frame.text().contains("!")
+  expect not frame.runs().any(row => row.any(run => run.style.color is :red))
+
+  _ = operator.press("\r\r{up}")
+  expect not operator.app.copied.contains("Warning")
+  expect operator.press(ctrl_t).runs() == plain.runs()
+}
+
+test "Ctrl-T works wherever the focus is, and keeps the set and the search" {
+  var operator = Operator.new()
+  _ = operator.press("auth\roq\rbil{down}{each("", "\t", shift_tab, "\t\r")}")
+  focus = if operator.app.is_showing_copy { "windows" } else { operator.session.focused_name() }
+  frame = operator.press(ctrl_t)
+  expect frame.text().contains("through every clock change") and not operator.app.is_showing_copy
+  expect operator.set() == ["auth-gateway", "order-queue"]
+  expect operator.app.typed == "bil" and operator.app.selected_match == 1
+  expect operator.session.focused_name() == focus
+}
+
+// Returns all that the panel of windows says.
+fn windows_text(frame: tui.Frame) -> Text { window_rows(frame).join(" ") }
+
+test "a set with only plain windows points to Ctrl-T, from 44 by 24 up" {
+  var operator = Operator.for_2027("a,America/New_York,Sat 02:00-03:00", size: (each(44..=80), 24))
+  expect windows_text(operator.press("{ctrl_t}a\r"))
+    == "No window lasts through the clock changes. Ctrl-T shows the plain ones."
+  expect windows_text(operator.press(ctrl_t)) == "Sat 07:00-Sat 08:00 1h longest"
+}
+
+test "a set with no windows at all doesn't point to Ctrl-T" {
+  var operator = Operator.new()
+  expect windows_text(operator.press(ctrl_t)).starts_with("Add a system")
+  expect windows_text(operator.press("auth\rpay\r")).starts_with("No minute is allowed")
+}
+
+// Returns the key help as one line. It wraps in a column of its own, beside the widgets' keys.
+fn key_help(frame: tui.Frame) -> Text {
+  screen = frame.text()
+  help = screen.cut_text("\ntab ").1 else panic("there's no key help")
+  help.words().filter(word => not ["next", "panel", "↑↓", "choose"].has(word)).join(" ")
+}
+
+test "the Valid line and Ctrl-T's help can be read in full from 44 by 24 up" {
+  set_time_limit(120s)
+
+  var operator = Operator.for_2027(gateway_and_queue, size: (each(44..=100), 24))
+  _ = operator.press("auth\roq\r")
+  for keys in ["", "\t", "\t", "x", "\t", "\t"] {
+    expect key_help(operator.press(keys)).contains("ctrl+t lasting")
+    frame = operator.press(ctrl_t)
+    expect single_spaced(frame.text()).contains(valid_line)
+    expect key_help(frame).contains("ctrl+t plain")
+    _ = operator.press(ctrl_t)
   }
 }
