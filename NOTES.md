@@ -33,7 +33,7 @@ None.
 - The screen says what `!` means while any window is overtaken, even one that's scrolled out of sight. Those marks follow the set, and have no say in the windows, their order, the longest or the selection.
 - Apart from a system whose whole name was typed, the search leaves out those that are already in the set, and ignores case only if no capital is typed. With nothing typed, it lists the catalog in order.
 - A whole name's case is ignored by Unicode's default rules, so `I` is the capital of `i`, and not of the Turkish `ı`. Spaces at its ends don't count, but accents do.
-- In the plain view, the line that says until when the windows hold turns red if that's within seven days.
+- In the plain view, the "Valid" line turns red if its clock change is within seven days. If several clocks change at that moment, it names mine, or else the first in the set.
 - The clocks are read once, at the start. So a window that began even a second earlier is under way, and no `!` comes or goes as time passes. The time of a copy only decides whether its turn has begun, and any other reason for having no dates comes first. The set isn't saved.
 - One bad row refuses the whole catalog, with its line number. So does a catalog with no systems. Other columns are ignored, but no two columns can have the same heading.
 - Names can't be blank, have control characters or differ only in case. A name of nothing but invisible characters counts as blank.

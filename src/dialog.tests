@@ -1,7 +1,8 @@
 // The dialogs: opening, scrolling and closing them. What a copy says is in report.tests.
 import screen_io { ScreenIo }
 import extra/tui
-import ./operator { Operator, ctrl_t, down, escape, paste, single_spaced, up }
+import ./main { last_screen, printed_at_end, run }
+import ./operator { Operator, ctrl_t, down, escape, page_down, page_up, paste, single_spaced, up }
 
 test "Enter shows all of the copy, and Esc closes it" {
   var operator = Operator.new()
@@ -30,9 +31,18 @@ test "Page Down reaches the dates of a copy that's too tall for the screen" {
   var operator = Operator.new((each(44, 80), 24), systems: rows.join("\n"))
   top = operator.press("{"\r".repeat(12)}\t\r")
   expect top.text().contains("Weekly window of 1h")
-  bottom = operator.press("\x1b[6~".repeat(4))
+  bottom = operator.press(page_down.repeat(4))
   expect single_spaced(bottom.text().replace("│", "").replace("┃", ""))
     .contains("2027-01-09 01:00 to 2027-01-09 02:00 system-11")
+}
+
+test "Down doesn't scroll a plain copy, but Page Down does, and Page Up goes back" {
+  rows = List.filled_by(12, number => "s{number.zero_pad(2)},UTC,Sat 01:00-02:00")
+  var operator = Operator.for_2027(rows.join("\n"))
+  top = operator.press("{"\r".repeat(12)}\t\r")
+  expect top.text().contains("Local times") and operator.press(down).runs() == top.runs()
+  expect operator.press(page_down).text() != top.text()
+  expect operator.press(page_up).runs() == top.runs()
 }
 
 const two_windows = "a,America/Los_Angeles,Tue 01:00-03:00; Sun 00:00-06:00"
@@ -73,4 +83,32 @@ test "each copy is shown from its top" {
   var operator = Operator.for_2027(two_windows, "America/New_York", (44, 24))
   frame = operator.press("{ctrl_t}a\r\t\r{down.repeat(20)}\r{up}\r")
   expect copy_rows(frame)[0].starts_with("Weekly window of 2h: Tue 04:00")
+}
+
+// Adds a system and goes to its windows, on a day that's too late for a lasting view. Returns the
+// screen after these keys, at which Ctrl-Q has to quit.
+fn screen_in_9999(keys: Str) -> tui.Frame {
+  expect run("a\r\t{keys}", "--zone UTC --on 9999-06-01", "a,UTC,Sat 02:00-04:00") == 0
+  last_screen()
+}
+
+test "the refusal of a lasting view takes no letters, and Esc or Ctrl-Q leaves it" with main {
+  before = screen_in_9999("")
+  refusal = screen_in_9999(ctrl_t).text()
+  expect refusal.contains("No lasting view")
+  expect refusal.contains("the period has to end before 9999-12-31")
+  expect screen_in_9999("{ctrl_t}x{escape}").runs() == before.runs()
+
+  Stdin.after(1500ms, ctrl_t)
+  expect screen_in_9999("{ctrl_t}x{escape}").text() == refusal and printed_at_end().is_empty()
+}
+
+test "the refusal takes the place of a copy that's shown, and has no Ctrl-T" with main {
+  refusal = screen_in_9999(ctrl_t)
+  expect screen_in_9999("\r{ctrl_t}").runs() == refusal.runs()
+  expect screen_in_9999("\r{ctrl_t}{escape}").runs() == screen_in_9999("").runs()
+
+  dialog =
+    refusal.text().cut_text("╭ No lasting view").1?.cut_text("╯").0 else panic("it isn't shown")
+  expect dialog.contains("ctrl+q quit") and not dialog.contains("ctrl+t")
 }

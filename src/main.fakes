@@ -4,6 +4,7 @@ import clock { FakeClock }
 import sockets { FakeSignals }
 import system { FakeDisk, FakeEnv, FakeLog, FakeStdin, FakeStdout }
 import unix { FakeTerminal }
+import extra/tui
 import ./operator { clipboard_texts, ctrl_q }
 import ./samples { catalog_text, five_systems }
 
@@ -52,10 +53,22 @@ pub fn run_over_time(started: Moment, steps: [(Moment, Str)], options: Str, syst
   }
 }
 
-// Returns what was written after the terminal left the full screen.
-pub fn printed_at_end() -> Text {
+// Returns what the last run wrote before it left the full screen, and what it wrote after.
+fn split_output() -> (Text, Text) {
   output = Stdout.out.utf8_lossy()
-  output.cut_text("\x1b[?1049l").1 else panic("it never left the full screen")
+  latest = output.split_text("\x1b[?1049h").last() else panic("a split has a part")
+  (on_screen, some(printed)) =
+    latest.cut_text("\x1b[?1049l") else panic("it never left the full screen")
+  (on_screen, printed)
 }
+
+// Returns the screen as it was just before the program ended.
+pub fn last_screen() -> tui.Frame {
+  var terminal = tui.Pane.new(80, 24, 0)
+  _ = terminal.push(split_output().0.bytes)
+  terminal.frame(0)
+}
+
+pub fn printed_at_end() -> Text { split_output().1 }
 
 pub fn sent_to_clipboard() -> List<Text> { clipboard_texts(Stdout.out.utf8_lossy()) }

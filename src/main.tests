@@ -1,7 +1,7 @@
 // Starting and ending: the options, the machine's zone, the refusals and what's printed on
 // quitting.
-import ./operator { ctrl_t }
-import ./samples { five_systems, moment, rules_of }
+import ./operator { ctrl_t, delete, shift_tab }
+import ./samples { five_systems, moment, rules_of, sample_systems }
 
 with main
 
@@ -150,6 +150,17 @@ test "a catalog that's bad or missing is reported" {
   expect type_and_quit("") == 2 and has_logged("no such file")
 }
 
+test "a catalog is refused if two of its columns have the same name, in any case" {
+  set_up("--zone UTC --on 2027-01-07", "")
+  text = each(
+    "name,zone,hours,Hours\na,UTC,never,never",
+    "name,zone,hours,Owner,owner\na,UTC,never,Ann,Ann",
+  )
+  Fs.files["systems.csv"] = copy text.bytes
+  expect type_and_quit("") == 2
+  expect has_logged("two columns have the same name") and has_logged("line 1")
+}
+
 test "hours that end earlier on the day that they start are refused, with what to write" {
   allowed = each("Tue 01:00-02:00; Sat 22:00-Sat 02:00", "Sat 22:00-Sat 00:00")
   expect run("", systems: "a,UTC,never\nb,UTC,{allowed}") == 2 and has_logged("line 3: ")
@@ -236,6 +247,17 @@ const two_copies = "auth\r\t\r\r\x1b[A\r"
 test "only the last copy is printed at the end" {
   expect run(two_copies) == 0
   expect printed_at_end().contains("Wed 15:00-Wed 17:00") and not printed_at_end().contains("Sun")
+}
+
+test "a copy is printed as it was made, whatever I do to the view and the set afterwards" {
+  keys = "auth-gateway\rorder-queue\r\t\r\r{ctrl_t}payroll\r{shift_tab}{delete}"
+  expect run(keys, "--zone UTC --on 2027-01-07", sample_systems()) == 0
+  screen = last_screen().text()
+  expect screen.contains("Sun 22:00-Mon 01:00") and screen.contains("through every clock change")
+
+  [text] = sent_to_clipboard() else panic("there's one copy")
+  expect text.starts_with("Weekly window of 4h: Sun 22:00-Mon 02:00 (UTC)\n")
+  expect text.contains("\nNext turn: ") and printed_at_end() == text
 }
 
 test "Ctrl-C prints nothing, even after a copy" {

@@ -11,6 +11,8 @@ import ./view
 
 pub const up = "\x1b[A"
 pub const down = "\x1b[B"
+pub const page_up = "\x1b[5~"
+pub const page_down = "\x1b[6~"
 pub const shift_tab = "\x1b[Z"
 pub const delete = "\x1b[3~"
 pub const escape = "\x1b"

@@ -218,6 +218,14 @@ test "an overtaken window keeps its dates if every system still allows it, or el
   expect text.contains(warning) and text.ends_with("\n\n{ending}\n")
 }
 
+test "if several systems stand in the way of the dates, the first in the set is named" {
+  systems =
+    "utc,UTC,all week\na,America/New_York,Sun 17:00-21:00\nb,America/Chicago,Sun 16:00-20:00"
+  (first, second) = each(("a", "b"), ("b", "a"))
+  expect copy_after("utc\r{first}\r{second}\r\t\r", "--zone UTC --on 2027-03-13", systems)
+    .ends_with("\nNo dates: the clock change puts the next turn outside {first}'s hours.\n")
+}
+
 test "a turn after the year 9999 isn't given a wrong date" {
   expect copy_after("data\r\t\r", "--zone UTC --on 9999-12-31")
     .ends_with("\n\nNo dates: the next turn isn't within the years 0000 to 9999.\n")

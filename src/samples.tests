@@ -48,6 +48,10 @@ pub fn finder_with(systems: Str, clock: ZoneClock = clock_at(winter(), "UTC")) -
   finder
 }
 
+const sample_file: Str = embed "../sample/systems.csv"
+
+pub fn sample_systems() -> Text { sample_file.trim_prefix(header).trim_end() }
+
 pub const five_systems = """
   auth-gateway,America/New_York,Sun 17:00-21:00; Wed 15:00-17:00
   billing-db,Europe/Berlin,Sat 22:00-Mon 04:00; Mon-Fri 21:00-23:30

@@ -4,7 +4,7 @@ import ./operator {
   Operator, ctrl_t, delete, down, expect_highlighted, has_legend, screen_after, shift_tab,
   single_spaced, strip_of, text_in_style, up, window_rows,
 }
-import ./samples { gateway_and_queue, moment, uneven_systems }
+import ./samples { gateway_and_queue, moment, sample_systems, uneven_systems }
 
 test "the windows are listed, and the longest is selected" {
   frame = screen_after("auth\roq\r\t")
@@ -88,6 +88,16 @@ test "the screen says how long the windows hold, and warns in their last week" {
 
   var operator = Operator.new(now: moment("2027-03-10T00:00:00Z"))
   expect text_in_style(operator.press("auth\r"), style => style.color is :red).starts_with("Valid")
+}
+
+test "of clocks that change at the same moment, mine is named, or else the first in the set" {
+  (zone_name, keys, change) = each(
+    ("UTC", "billing-db\rbilling-web\r", "01:00 (clocks change: Europe/Berlin)"),
+    ("UTC", "billing-web\rbilling-db\r", "01:00 (clocks change: Europe/London)"),
+    ("Europe/Paris", "billing-db\rbilling-web\r", "02:00 (clocks change: Europe/Paris)"),
+  )
+  var operator = Operator.for_2027(sample_systems(), zone_name)
+  expect operator.press(keys).text().contains("Valid 2027-01-07 00:00 to 2027-03-28 {change}")
 }
 
 test "the warning begins just seven days before a clock change" {
