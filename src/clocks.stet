@@ -1,7 +1,7 @@
 // A time zone's clock as it's set at one moment, and how long it stays that way.
 import zone { Zone }
 import ./hours
-import ./week { Minute, minutes_per_day, minutes_per_week }
+import ./week { Minute, Span, minutes_per_day, minutes_per_week }
 
 // Minutes ahead of UTC. This is the range that lib/zone allows.
 pub type Offset = Int where -10_199 <= it <= 10_199
@@ -93,6 +93,11 @@ pub spec fn minute_shown(micros: Int, offset: Int) -> Int {
   (minutes + 3 * minutes_per_day).floor_mod(minutes_per_week)
 }
 
+// The minute of the week that this clock really shows at `moment`, by its zone's rules.
+pub spec fn minute_at(clock: ZoneClock, moment: Moment) -> Int {
+  minute_shown(moment.micros(), clock.rules.offset_at(moment).seconds)
+}
+
 // Left as it's set, the clock turns to `minute` just this long after the Unix epoch.
 pub spec fn strikes(clock: ZoneClock, minute: Minute, micros: Int) -> Bool {
   micros % micros_per_minute == 0 and minute_shown(micros, clock.offset * 60) == minute
@@ -105,12 +110,40 @@ pub spec fn next_strikes(clock: ZoneClock, minute: Minute, micros: Int) -> Bool 
     and every earlier in clock.read_at.micros()..micros { not strikes(clock, minute, earlier) }
 }
 
+// Left as it's set, the clock shows this minute of the week at some moment from `start` up to
+// `end`.
+pub spec fn shows_between(clock: ZoneClock, start: Moment, end: Moment, minute: Int) -> Bool {
+  any moment: Moment {
+    start <= moment < end and minute_shown(moment.micros(), clock.offset * 60) == minute
+  }
+}
+
 const first_monday = Moment.epoch() + 4 * 24h
 
-// Counts the whole minutes from the first Monday of 1970 to what this clock shows at `moment`, if
-// it hasn't been changed by then.
-pub fn ZoneClock.minutes_since_monday(self, moment: Moment) -> Int {
-  (moment - first_monday).micros().floor_div(micros_per_minute) + @offset
+// The time from the first Monday of 1970 to what this clock, left as it's set, shows at `moment`.
+fn ZoneClock.since_monday(self, moment: Moment) -> Duration { moment - first_monday + 1m * @offset }
+
+// Returns the minutes of the week that this clock, left as it's set, shows from `start` up to
+// `end`, however briefly.
+pub fn ZoneClock.shown_between(self, start: Moment, end: Moment) -> Span {
+  require start < end
+  claim every minute in 0..minutes_per_week {
+    result.covers(minute) == shows_between(self, start, end, minute)
+  }
+
+  first = @since_monday(start).micros().floor_div(micros_per_minute)
+  last = @since_monday(end - 1us).micros().floor_div(micros_per_minute)
+  span = Span { start: week.wrap(first), length: min(last - first + 1, minutes_per_week) }
+
+  // This names a moment at which each of those minutes is shown.
+  prove every minute in 0..minutes_per_week {
+    if span.covers(minute) { shows_between(self, start, end, minute) }
+  } by {
+    spec moment = min(start + 1m * week.wrap(minute - span.start), end - 1us)
+    prove start <= moment < end and minute_shown(moment.micros(), @offset * 60) == minute
+  }
+
+  span
 }
 
 // How long after it was read this clock next strikes `minute`, if it isn't changed first. That's
@@ -118,8 +151,7 @@ pub fn ZoneClock.minutes_since_monday(self, moment: Moment) -> Int {
 pub fn ZoneClock.time_until(self, minute: Minute) -> Duration {
   claim next_strikes(self, minute, @read_at.micros() + result.micros())
 
-  since_monday = @read_at - first_monday + 1m * @offset
-  1us * (1m * minute - since_monday).micros().floor_mod((1m * minutes_per_week).micros())
+  within_week(1m * minute - @since_monday(@read_at))
 }
 
 // How long it is at `moment` since this clock, left as it's set, last struck `minute`.
@@ -127,8 +159,12 @@ pub fn ZoneClock.time_since(self, minute: Minute, moment: Moment) -> Duration {
   claim 0s <= result < 1m * minutes_per_week
   claim strikes(self, minute, moment.micros() - result.micros())
 
-  since_monday = moment - first_monday + 1m * @offset
-  1us * (since_monday - 1m * minute).micros().floor_mod((1m * minutes_per_week).micros())
+  within_week(@since_monday(moment) - 1m * minute)
+}
+
+// Adds or takes away whole weeks, to leave a time that's less than a week and isn't negative.
+fn within_week(time: Duration) -> Duration {
+  1us * time.micros().floor_mod(minutes_per_week * micros_per_minute)
 }
 
 // As in "Asia/Kolkata, UTC+05:30".

@@ -1,14 +1,9 @@
 // What a system allows through all of a period, whatever the clocks do in it.
 import ./catalog { System }
-import ./clocks { ZoneClock, minute_shown }
+import ./clocks { ZoneClock, minute_at, minute_shown }
 import ./period { Period, Season, is_season_of, is_shown }
 import ./schedule { Schedule }
 import ./week { Minute, minutes_per_week, whole_week }
-
-// The minute of the week that this clock really shows at `moment`, by its zone's rules.
-pub spec fn minute_at(clock: ZoneClock, moment: Moment) -> Int {
-  minute_shown(moment.micros(), clock.rules.offset_at(moment).seconds)
-}
 
 // Whenever `clock` shows `minute` in the period, the system's clock shows a minute in its hours.
 pub spec fn allows_throughout(

@@ -1,6 +1,6 @@
 // The time that a lasting window has to hold for, and the seasons that clock changes cut it into.
 import time { Date }
-import ./clocks { ZoneClock, micros_per_minute, minute_shown, strikes }
+import ./clocks { ZoneClock, micros_per_minute, shows_between, strikes }
 import ./week { Span, minutes_per_week }
 
 // How many days the last day is after the first.
@@ -141,29 +141,14 @@ fn Period.season_from(self, start: Moment, own: ZoneClock, others: [ZoneClock]) 
 
 // The operator's clock shows this minute of the week at some moment of the season.
 pub spec fn is_shown(season: Season, minute: Int) -> Bool {
-  any moment: Moment {
-    season.start <= moment < season.end
-      and minute_shown(moment.micros(), season.own.offset * 60) == minute
-  }
+  shows_between(season.own, season.start, season.end, minute)
 }
 
 // Returns the minutes of the week that the operator's clock shows in this season, however briefly.
 pub fn Season.shown(self) -> Span {
   claim every minute in 0..minutes_per_week { result.covers(minute) == is_shown(self, minute) }
 
-  first = @own.minutes_since_monday(@start)
-  last = @own.minutes_since_monday(@end - 1us)
-  span = Span { start: week.wrap(first), length: min(last - first + 1, minutes_per_week) }
-
-  // This names a moment at which each of those minutes is shown.
-  prove every minute in 0..minutes_per_week {
-    if span.covers(minute) { is_shown(self, minute) }
-  } by {
-    spec moment = min(@start + 1m * week.wrap(minute - span.start), @end - 1us)
-    prove @start <= moment < @end and minute_shown(moment.micros(), @own.offset * 60) == minute
-  }
-
-  span
+  @own.shown_between(@start, @end)
 }
 
 // How much of a window the operator's clock shows in a season.

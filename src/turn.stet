@@ -1,10 +1,8 @@
 // The dates of a plain window's next turn, on the operator's clock and on each system's.
 import zone { Zone }
 import ./catalog { System }
-import ./clocks { Offset, ZoneClock, micros_per_minute, next_strikes }
+import ./clocks { Offset, ZoneClock, micros_per_minute, minute_at, next_strikes }
 import ./finder { Finder }
-import ./lasting { minute_at }
-import ./period { Season }
 import ./schedule { Schedule }
 import ./week { Span, minutes_per_week }
 
@@ -245,7 +243,7 @@ fn Turn.check_hours(self, system: System) {
 
     clock = system.clock.read_again(start) catch _ { fail Problem.fractional_offset(system.name) }
     end = min(clock.next_change else @end, @end)
-    shown = Season { start, end, own: clock, others: [] }.shown()
+    shown = clock.shown_between(start, end)
     for minute in 0..minutes_per_week {
       if shown.covers(minute) and not hours.allows(minute) {
         fail Problem.outside_hours(system.name)
