@@ -178,6 +178,17 @@ pub fn format_offset(offset: Offset) -> Text {
 }
 
 // The date and time that this clock shows at `moment`, if it hasn't been changed by then.
-pub fn ZoneClock.format(self, moment: Moment) -> Text { format_utc(moment + 1m * @offset) }
+pub fn ZoneClock.format(self, moment: Moment) -> Text { @wall_time(moment).text() }
 
-pub fn format_utc(moment: Moment) -> Text { zone.format("%F %H:%M", moment) }
+pub fn ZoneClock.wall_time(self, moment: Moment) -> WallTime { WallTime.at(moment, @offset * 60) }
+
+// A date and time as a clock shows them, which isn't a moment unless you know the clock's offset.
+// `micros` counts from 1970-01-01 00:00 on that same clock.
+pub data WallTime { micros: Int }
+
+// What a clock shows at `moment`, if it's this many seconds ahead of UTC.
+pub fn WallTime.at(moment: Moment, offset_seconds: zone.OffsetSeconds) -> WallTime {
+  WallTime { micros: moment.micros() + offset_seconds * 1_000_000 }
+}
+
+pub fn WallTime.text(self) -> Text { zone.format("%F %H:%M", Moment.epoch() + 1us * @micros) }

@@ -1,6 +1,6 @@
 // Puts what the finder has found into words.
 import unicode
-import ./clocks { format_offset, format_utc }
+import ./clocks { format_offset }
 import ./finder { Finder, has_whole_window }
 import ./hours
 import ./period { Period, Season }
@@ -95,7 +95,7 @@ fn next_turn(finder: Finder, window: Size, now: Moment?) -> Text {
 }
 
 fn format_dates(dates: Dates) -> Text {
-  (start, end) = (format_utc(dates.start), format_utc(dates.end))
+  (start, end) = (dates.start.text(), dates.end.text())
   (at_start, at_end) = dates.offsets else return "{start} to {end}"
   "{start} ({format_offset(at_start)}) to {end} ({format_offset(at_end)})"
 }

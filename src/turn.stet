@@ -1,7 +1,7 @@
 // The dates of a plain window's next turn, on the operator's clock and on each system's.
 import zone { Zone }
 import ./catalog { System }
-import ./clocks { Offset, ZoneClock, micros_per_minute, minute_at, next_strikes }
+import ./clocks { Offset, WallTime, ZoneClock, micros_per_minute, minute_at, next_strikes }
 import ./finder { Finder }
 import ./schedule { Schedule }
 import ./week { Span, minutes_per_week }
@@ -9,9 +9,9 @@ import ./week { Span, minutes_per_week }
 // From `start` up to, but not including, `end`.
 data Turn { start: Moment, end: Moment }
 
-// What one clock shows at a turn's two ends. Each is the moment at which UTC shows the same.
-// `offsets` has the clock's offset at each end, where the times alone could be misread.
-pub data Dates { start: Moment, end: Moment, offsets: (Offset, Offset)? = none }
+// What one clock shows at a turn's two ends. `offsets` has the clock's offset at each end, where
+// the times alone could be misread.
+pub data Dates { start: WallTime, end: WallTime, offsets: (Offset, Offset)? = none }
 
 // `members` is in the order of the set.
 pub data NextTurn { own: Dates, members: List<Dates> }
@@ -33,9 +33,8 @@ const longest_repeat = 16 * 24h
 
 // By its zone's rules, the clock shows these dates as the turn starts and as it comes to its end.
 spec fn is_shown_as(turn: Turn, clock: ZoneClock, dates: Dates) -> Bool {
-  dates.start.micros()
-      == turn.start.micros() + clock.rules.offset_at(turn.start).seconds * 1_000_000
-    and dates.end.micros()
+  dates.start.micros == turn.start.micros() + clock.rules.offset_at(turn.start).seconds * 1_000_000
+    and dates.end.micros
       == turn.end.micros() + clock.rules.offset_at(turn.end - 1us).seconds * 1_000_000
 }
 
@@ -69,10 +68,10 @@ spec fn meets_repeat_at(turn: Turn, rules: Zone, change: Moment) -> Bool {
 spec fn has_due_offsets(turn: Turn, rules: Zone, dates: Dates) -> Bool {
   (dates.offsets is not none) == (any change: Moment { meets_repeat_at(turn, rules, change) })
     and if dates.offsets is some((at_start, at_end)) {
-      dates.start.micros() - at_start * micros_per_minute == turn.start.micros()
-        and dates.end.micros() - at_end * micros_per_minute == turn.end.micros()
+      dates.start.micros - at_start * micros_per_minute == turn.start.micros()
+        and dates.end.micros - at_end * micros_per_minute == turn.end.micros()
     } else {
-      dates.end.micros() - dates.start.micros() >= turn.end.micros() - turn.start.micros()
+      dates.end.micros - dates.start.micros >= turn.end.micros() - turn.start.micros()
     }
 }
 
@@ -92,8 +91,8 @@ pub fn next(finder: Finder, window: Size, now: Moment?) -> NextTurn {
   // The operator's dates are right both by the zone's rules and at the offset in its label.
   claim if succeeds {
     is_shown_as(due, finder.clock, result.own)
-      and result.own.start.micros() == due.start.micros() + finder.clock.offset * micros_per_minute
-      and result.own.end.micros() == due.end.micros() + finder.clock.offset * micros_per_minute
+      and result.own.start.micros == due.start.micros() + finder.clock.offset * micros_per_minute
+      and result.own.end.micros == due.end.micros() + finder.clock.offset * micros_per_minute
   }
 
   // Each system's dates are that same stretch of time.
@@ -150,8 +149,8 @@ pub fn next(finder: Finder, window: Size, now: Moment?) -> NextTurn {
 
   // The window, and the label of the operator's zone, are for that clock as it was read.
   own = turn.dates_on(finder.clock)
-  ahead = 1m * finder.clock.offset
-  if own != Dates { start: turn.start + ahead, end: turn.end + ahead } {
+  if own.start != finder.clock.wall_time(turn.start)
+      or own.end != finder.clock.wall_time(turn.end) {
     fail Problem.own_clock_changes
   }
 
@@ -176,13 +175,14 @@ fn Turn.next(clock: ZoneClock, window: Span) -> Turn {
 fn Turn.dates_on(self, clock: ZoneClock) -> Dates {
   claim if succeeds { is_shown_as(self, clock, result) }
 
-  start = @start + 1s * clock.rules.offset_at(@start).seconds
-  end = @end + 1s * clock.rules.offset_at(@end - 1us).seconds
-  if min(start, end) < calendar_start or max(start, end) >= calendar_end {
-    fail Problem.outside_calendar
-  }
-
+  start = WallTime.at(@start, clock.rules.offset_at(@start).seconds)
+  end = WallTime.at(@end, clock.rules.offset_at(@end - 1us).seconds)
+  if not is_in_calendar(start) or not is_in_calendar(end) { fail Problem.outside_calendar }
   Dates { start, end }
+}
+
+fn is_in_calendar(time: WallTime) -> Bool {
+  calendar_start.micros() <= time.micros < calendar_end.micros()
 }
 
 fn Turn.row_for(self, clock: ZoneClock) -> Dates {
@@ -195,7 +195,8 @@ fn Turn.row_for(self, clock: ZoneClock) -> Dates {
 
   dates = @dates_on(clock)
   if not @meets_repeat(clock.rules.value) { return dates }
-  Dates { ..dates, offsets: ((dates.start - @start) / 1m, (dates.end - @end) / 1m) }
+  (at_start, at_end) = (clock.rules.offset_at(@start), clock.rules.offset_at(@end - 1us))
+  Dates { ..dates, offsets: (at_start.seconds / 60, at_end.seconds / 60) }
 }
 
 // The change needn't be in the turn, and may even have come before the clocks were read.

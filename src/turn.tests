@@ -1,12 +1,9 @@
-import zone
 import ./samples { clock_on, finder_with }
 
 // Returns the dates of the first window that these systems share, on my clock and then on theirs.
 fn dates_for(day: Str, zone_name: Str, systems: Str) -> List<Text> {
   found = next(finder_with(systems, clock_on(day, zone_name)), 0, none)
-  ([found.own] + found.members).map(dates => {
-    "{zone.format("%F %R", dates.start)} to {zone.format("%F %R", dates.end)}"
-  })
+  ([found.own] + found.members).map(dates => "{dates.start.text()} to {dates.end.text()}")
 }
 
 test "each clock has its own dates" {
