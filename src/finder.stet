@@ -1,9 +1,9 @@
 // The operator's set of systems, and the windows that they share.
 import idmap { Id, IdMap }
 import zone { Zone }
+import ./allowance { allows_for_view, allows_plain, hours_for_view }
 import ./catalog { Catalog, System }
 import ./clocks { ZoneClock, is_reading, micros_per_minute, minute_shown, next_strikes }
-import ./lasting { allows_throughout }
 import ./period { Period, Season, is_season_of }
 import ./runs { are_apart }
 import ./schedule { Schedule }
@@ -39,23 +39,6 @@ pub type Finder {
     identical(@catalog, old @catalog) and identical(@clock, old @clock)
   }
 
-// Whether the system's recorded hours allow the moment at which `clock` shows `minute`.
-pub spec fn is_allowed(system: System, clock: ZoneClock, minute: Int) -> Bool {
-  utc = minute - clock.offset
-  any span in system.hours {
-    span.covers((utc + system.clock.offset).floor_mod(minutes_per_week))
-  }
-}
-
-// The same, or with a period, whether they allow every such moment in it.
-pub spec fn is_allowed_in(period: Period?, system: System, clock: ZoneClock, minute: Int) -> Bool {
-  if period is some(given) {
-    allows_throughout(given, system, clock, minute)
-  } else {
-    is_allowed(system, clock, minute)
-  }
-}
-
 pub spec fn is_shared(
   systems: IdMap<System>,
   chosen: [Id<System>],
@@ -64,7 +47,7 @@ pub spec fn is_shared(
   minute: Int,
 ) -> Bool {
   chosen.size > 0 and every id in chosen {
-    systems.has(id) and is_allowed_in(period, systems.at(id), clock, minute)
+    systems.has(id) and allows_for_view(period, systems.at(id), clock, minute)
   }
 }
 
@@ -120,7 +103,7 @@ pub fn Finder.has_plain_windows(self) -> Bool {
 }
 
 // Returns one of the plain windows, as read on the clock of the system at this position in the set.
-pub fn Finder.local_window(self, window: Size, position: Size) -> Span {
+pub fn Finder.plain_local_window(self, window: Size, position: Size) -> Span {
   require @period is none and window < @windows.size and position < @chosen.size
 
   spec system = @catalog.systems.at(@chosen[position])
@@ -140,13 +123,6 @@ pub fn Finder.local_window(self, window: Size, position: Size) -> Span {
   @windows[window].shifted(@member(position).clock.ahead_of(@clock))
 }
 
-// Returns the parts of the period between the changes of the operator's clock and the set's.
-pub fn Finder.seasons(self, period: Period) -> List<Season> {
-  claim every season in result { is_season_of(period, season, @clock, @member_clocks()) }
-
-  lasting.seasons(period, @clock, @member_clocks())
-}
-
 pub fn Finder.member_clocks(self) -> List<ZoneClock> {
   @chosen.map(id => @catalog.systems.at(id).clock)
 }
@@ -161,7 +137,7 @@ pub spec fn has_whole_window(finder: Finder, season: Season, window: Int) -> Boo
 
 // Returns one of the lasting windows, as read in this season on the clock of the system at this
 // position in the set.
-pub fn Finder.local_window_in(self, season: Season, window: Size, position: Size) -> Span {
+pub fn Finder.lasting_local_window(self, season: Season, window: Size, position: Size) -> Span {
   require window < @windows.size and position < @chosen.size
   proved require has_whole_window(self, season, window)
 
@@ -186,11 +162,11 @@ pub fn Finder.local_window_in(self, season: Season, window: Size, position: Size
   ahead = season.others[position].ahead_of(season.own)
   prove every minute in 0..minutes_per_week {
     if @windows[window].covers(minute) {
-      lasting.allows_in_season(season, position, system, minute)
+      allowance.allows_in_season(season, position, system, minute)
     }
   } by {
     if @period is some(period) {
-      lasting.season_decides(period, season, @clock, @member_clocks(), position, system, minute)
+      allowance.season_decides(period, season, @clock, @member_clocks(), position, system, minute)
     }
   }
 
@@ -271,37 +247,13 @@ pub proof fn unmarked_window_is_safe(
   if window.length == minutes_per_week {
     minute = (shown - system.clock.offset + finder.clock.offset).floor_mod(minutes_per_week)
     prove window.covers(minute)
-    prove is_allowed(system, finder.clock, minute)
+    prove allows_plain(system, finder.clock, minute)
   } else if not finder.overtaken()[at] {
     minute = minute_shown(moment.micros(), finder.clock.offset * 60)
     prove rules.offset_at(moment).seconds == system.clock.offset * 60
     prove window.covers(minute)
-    prove is_allowed(system, finder.clock, minute)
+    prove allows_plain(system, finder.clock, minute)
     prove shown == (minute - finder.clock.offset + system.clock.offset).floor_mod(minutes_per_week)
-  }
-}
-
-// Returns a system's allowed hours, as read on another clock.
-fn hours_on(clock: ZoneClock, system: System) -> Schedule {
-  claim every minute in 0..minutes_per_week {
-    result.allows(minute) == is_allowed(system, clock, minute)
-  }
-
-  claim result.total_minutes() == Schedule.of(system.hours).total_minutes()
-
-  Schedule.of(system.hours).shifted(clock.ahead_of(system.clock))
-}
-
-// The same, or with a period, what the system allows throughout it.
-pub fn hours_in(period: Period?, clock: ZoneClock, system: System) -> Schedule {
-  claim every minute in 0..minutes_per_week {
-    result.allows(minute) == is_allowed_in(period, system, clock, minute)
-  }
-
-  if period is some(given) {
-    lasting.hours_throughout(given, clock, system)
-  } else {
-    hours_on(clock, system)
   }
 }
 
@@ -327,10 +279,10 @@ fn shared_windows(
   for done, id in chosen {
     invariant every minute in 0..minutes_per_week {
       common.allows(minute)
-        == every each in chosen[..done] { is_allowed_in(period, systems.at(each), clock, minute) }
+        == every each in chosen[..done] { allows_for_view(period, systems.at(each), clock, minute) }
     }
 
-    common = common.intersection(hours_in(period, clock, systems.at(id)))
+    common = common.intersection(hours_for_view(period, clock, systems.at(id)))
   }
 
   runs.find(common)

@@ -120,6 +120,15 @@ pub fn Period.seasons(self, own: ZoneClock, others: [ZoneClock]) -> List<Season>
   seasons
 }
 
+// The lasting view opens only if `seasons` has succeeded for every zone in the catalog.
+pub fn Period.seasons_or_panic(self, own: ZoneClock, others: [ZoneClock]) -> List<Season> {
+  claim every season in result { is_season_of(self, season, own, others) }
+
+  @seasons(own, others) catch _ {
+    panic("a period is used only if every zone stays a whole number of minutes from UTC")
+  }
+}
+
 fn Period.season_from(self, start: Moment, own: ZoneClock, others: [ZoneClock]) -> Season {
   proved require @start <= start < @end
   claim if succeeds {

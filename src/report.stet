@@ -20,7 +20,8 @@ pub fn local_times(finder: Finder, window: Size, now: Moment?) -> Text {
   claim before unicode.format_table(table_rows, _) {
     if finder.period is none {
       table_rows.size == finder.chosen.size and every position, id in finder.chosen {
-        table_rows[position].get(0) == hours.format_span(finder.local_window(window, position))
+        table_rows[position].get(0)
+            == hours.format_span(finder.plain_local_window(window, position))
           and table_rows[position].get(1) == finder.catalog.systems.at(id).name
       }
     }
@@ -59,7 +60,11 @@ fn plain_times(finder: Finder, window: Size) -> Text {
   span = finder.windows[window]
   rows: List<List<Text>> = List.filled_by(finder.chosen.size, position => {
     system = finder.member(position)
-    [hours.format_span(finder.local_window(window, position)), system.name, system.clock.label()]
+    [
+      hours.format_span(finder.plain_local_window(window, position)),
+      system.name,
+      system.clock.label(),
+    ]
   })
 
   warning = if finder.overtaken()[window] { "\n{overtaken_warning}" } else { "" }
@@ -115,7 +120,7 @@ fn lasting_times(finder: Finder, period: Period, window: Size) -> Text {
 
   span = finder.windows[window]
   var text = "{heading(finder, span)}\n{validity(finder)}\n"
-  for season in finder.seasons(period) {
+  for season in period.seasons_or_panic(finder.clock, finder.member_clocks()) {
     match season.coverage(span) {
       :whole => {
         text.add("\n{season_heading(season)}\n{season_table(finder, season, window)}")
@@ -145,13 +150,13 @@ fn season_table(finder: Finder, season: Season, window: Size) -> Text {
   claim before unicode.format_table(table_rows, _) {
     table_rows.size == finder.chosen.size and every position, id in finder.chosen {
       table_rows[position].get(0)
-          == hours.format_span(finder.local_window_in(season, window, position))
+          == hours.format_span(finder.lasting_local_window(season, window, position))
         and table_rows[position].get(1) == finder.catalog.systems.at(id).name
     }
   }
 
   rows: List<List<Text>> = List.filled_by(finder.chosen.size, position => [
-    hours.format_span(finder.local_window_in(season, window, position)),
+    hours.format_span(finder.lasting_local_window(season, window, position)),
     finder.member(position).name,
     season.others[position].label(),
   ])

@@ -2,8 +2,9 @@
 // set.
 import extra/term_ui as ui
 import extra/tui { Style }
+import ./allowance { allows_for_view, hours_for_view }
 import ./app { App }
-import ./finder { hours_in, is_allowed_in, is_shared }
+import ./finder { is_shared }
 import ./hours
 import ./report
 import ./runs { is_first_longest }
@@ -78,7 +79,7 @@ fn member_strips(edit app: App, layout: Layout) {
     any id in finder.chosen {
       system = finder.catalog.systems.at(id)
       title == system.name and every minute in 0..minutes_per_week {
-        drawn.allows(minute) == is_allowed_in(finder.period, system, finder.clock, minute)
+        drawn.allows(minute) == allows_for_view(finder.period, system, finder.clock, minute)
       }
     }
   }
@@ -91,7 +92,7 @@ fn member_strips(edit app: App, layout: Layout) {
     is_selected = position == app.selected_member
     layout.strip_row(
       system.name,
-      hours_in(app.finder.period, app.finder.clock, system),
+      hours_for_view(app.finder.period, app.finder.clock, system),
       styles.member,
       title_style: styles.list_row(is_selected, has_focus),
       shows_whole_title: is_selected,

@@ -1,17 +1,59 @@
-// What a system allows through all of a period, whatever the clocks do in it.
+// Which minutes of the operator's week one system allows. The plain view takes each clock as it was
+// read, and the lasting view keeps what holds through all of a period, whatever the clocks do in
+// it.
 import ./catalog { System }
 import ./clocks { ZoneClock, minute_at, minute_shown }
 import ./period { Period, Season, is_season_of, is_shown }
 import ./schedule { Schedule }
 import ./week { Minute, minutes_per_week, whole_week }
 
-// Whenever `clock` shows `minute` in the period, the system's clock shows a minute in its hours.
-pub spec fn allows_throughout(
-  period: Period,
+// `period` is that of the lasting view, or none for the plain view.
+pub spec fn allows_for_view(
+  period: Period?,
   system: System,
   clock: ZoneClock,
   minute: Int,
 ) -> Bool {
+  if period is some(given) {
+    allows_lasting(given, system, clock, minute)
+  } else {
+    allows_plain(system, clock, minute)
+  }
+}
+
+pub fn hours_for_view(period: Period?, clock: ZoneClock, system: System) -> Schedule {
+  claim every minute in 0..minutes_per_week {
+    result.allows(minute) == allows_for_view(period, system, clock, minute)
+  }
+
+  if period is some(given) {
+    lasting_hours(given, clock, system)
+  } else {
+    plain_hours(clock, system)
+  }
+}
+
+// Whether the system's recorded hours allow the moment at which `clock` shows `minute`.
+pub spec fn allows_plain(system: System, clock: ZoneClock, minute: Int) -> Bool {
+  utc = minute - clock.offset
+  any span in system.hours {
+    span.covers((utc + system.clock.offset).floor_mod(minutes_per_week))
+  }
+}
+
+// Returns the system's hours, as read on the operator's clock.
+fn plain_hours(clock: ZoneClock, system: System) -> Schedule {
+  claim every minute in 0..minutes_per_week {
+    result.allows(minute) == allows_plain(system, clock, minute)
+  }
+
+  claim result.total_minutes() == Schedule.of(system.hours).total_minutes()
+
+  Schedule.of(system.hours).shifted(clock.ahead_of(system.clock))
+}
+
+// Whenever `clock` shows `minute` in the period, the system's clock shows a minute in its hours.
+spec fn allows_lasting(period: Period, system: System, clock: ZoneClock, minute: Int) -> Bool {
   allows_between(period.start, period.end, system, clock, minute)
 }
 
@@ -30,18 +72,18 @@ spec fn allows_between(
 }
 
 // Returns the minutes on the operator's clock that the system allows throughout the period.
-pub fn hours_throughout(period: Period, clock: ZoneClock, system: System) -> Schedule {
+fn lasting_hours(period: Period, clock: ZoneClock, system: System) -> Schedule {
   claim every minute in 0..minutes_per_week {
-    result.allows(minute) == allows_throughout(period, system, clock, minute)
+    result.allows(minute) == allows_lasting(period, system, clock, minute)
   }
 
   local_hours = Schedule.of(system.hours)
-  all_seasons = seasons(period, clock, [system.clock])
+  seasons = period.seasons_or_panic(clock, [system.clock])
   var allowed = Schedule.of([whole_week])
-  for done, season in all_seasons {
+  for done, season in seasons {
     invariant every minute in 0..minutes_per_week {
       allowed.allows(minute)
-        == every earlier in all_seasons[..done] { allows_in_season(earlier, 0, system, minute) }
+        == every earlier in seasons[..done] { allows_in_season(earlier, 0, system, minute) }
     }
 
     hours = local_hours.shifted(season.own.ahead_of(season.others[0]))
@@ -49,9 +91,9 @@ pub fn hours_throughout(period: Period, clock: ZoneClock, system: System) -> Sch
   }
 
   prove every minute in 0..minutes_per_week {
-    allowed.allows(minute) == allows_throughout(period, system, clock, minute)
+    allowed.allows(minute) == allows_lasting(period, system, clock, minute)
   } by {
-    prove every season in all_seasons {
+    prove every season in seasons {
       allows_in_season(season, 0, system, minute)
         == allows_between(season.start, season.end, system, clock, minute)
     } by {
@@ -92,12 +134,5 @@ pub proof fn season_decides(
       minute_at(clock, moment) == minute_shown(moment.micros(), season.own.offset * 60)
         and if minute_at(clock, moment) == minute { minute_at(system.clock, moment) == local }
     }
-  }
-}
-
-// This is `Period.seasons`, for a period that has been checked against the whole catalog.
-pub fn seasons(period: Period, own: ZoneClock, others: [ZoneClock]) -> List<Season> {
-  period.seasons(own, others) catch _ {
-    panic("a period is used only if every zone stays a whole number of minutes from UTC")
   }
 }
