@@ -1,9 +1,8 @@
 // The operator's set of systems, and the windows that they share.
 import idmap { Id, IdMap }
-import zone { Zone }
-import ./allowance { allows_for_view, allows_plain, hours_for_view }
+import ./allowance { allows_for_view, hours_for_view }
 import ./catalog { Catalog, System }
-import ./clocks { ZoneClock, is_reading, micros_per_minute, minute_shown, next_strikes }
+import ./clocks { ZoneClock }
 import ./period { Period, Season, is_season_of }
 import ./runs { are_apart }
 import ./schedule { Schedule }
@@ -194,67 +193,6 @@ pub fn Finder.next_clock_change(self) -> (Moment, Text)? {
 
 spec fn is_unchanged_before(clock: ZoneClock, first_change: (Moment, Text)?) -> Bool {
   if clock.next_change is some(change) { first_change is some((first, _)) and first <= change }
-}
-
-// Says of each window whether it's overtaken, which is when its next turn ends after the next clock
-// change. A change can't move a lasting window, or one that takes the whole week.
-pub fn Finder.overtaken(self) -> List<Bool> {
-  claim result.size == @windows.size
-
-  // `start` is when the next turn begins, in microseconds since the Unix epoch.
-  claim every at, window in @windows {
-    every start: Int {
-      if next_strikes(@clock, window.start, start) {
-        result[at]
-          == (@period is none
-            and window.length < minutes_per_week
-            and @next_clock_change() is some((change, _))
-            and start + window.length * micros_per_minute > change.micros())
-      }
-    }
-  }
-
-  if @period is not none { return List.filled(@windows.size, false) }
-  (change, _) = @next_clock_change() else return List.filled(@windows.size, false)
-  @windows.map(window => {
-    until_end = @clock.time_until(window.start) + 1m * window.length
-    window.length < minutes_per_week and until_end > change - @clock.read_at
-  })
-}
-
-// If a plain window isn't overtaken, then at every moment of its next turn, each system's hours
-// allow what its zone's rules make of that moment. `start` is in microseconds since the Unix epoch.
-pub proof fn unmarked_window_is_safe(
-  finder: Finder,
-  at: Size,
-  start: Int,
-  id: Id<System>,
-  rules: Zone,
-  moment: Moment,
-) {
-  require finder.period is none and at < finder.windows.size and finder.chosen.has(id)
-
-  window = finder.windows[at]
-  system = finder.catalog.systems.at(id)
-
-  require is_reading(system.clock, rules, finder.clock.read_at)
-  require next_strikes(finder.clock, window.start, start)
-  require start <= moment.micros() < start + window.length * micros_per_minute
-
-  shown = minute_shown(moment.micros(), rules.offset_at(moment).seconds)
-  claim finder.overtaken()[at] or any span in system.hours { span.covers(shown) }
-
-  if window.length == minutes_per_week {
-    minute = (shown - system.clock.offset + finder.clock.offset).floor_mod(minutes_per_week)
-    prove window.covers(minute)
-    prove allows_plain(system, finder.clock, minute)
-  } else if not finder.overtaken()[at] {
-    minute = minute_shown(moment.micros(), finder.clock.offset * 60)
-    prove rules.offset_at(moment).seconds == system.clock.offset * 60
-    prove window.covers(minute)
-    prove allows_plain(system, finder.clock, minute)
-    prove shown == (minute - finder.clock.offset + system.clock.offset).floor_mod(minutes_per_week)
-  }
 }
 
 fn shared_windows(

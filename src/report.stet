@@ -3,6 +3,7 @@ import unicode
 import ./clocks { format_offset }
 import ./finder { Finder, has_whole_window }
 import ./hours
+import ./overtaken
 import ./period { Period, Season }
 import ./turn { Dates }
 import ./week { Span, minutes_per_week }
@@ -29,7 +30,7 @@ pub fn local_times(finder: Finder, window: Size, now: Moment?) -> Text {
 
   // A plain "Valid" line has the warning under it if the window is overtaken, and a blank line if
   // not.
-  claim if finder.overtaken()[window] {
+  claim if overtaken.marks(finder)[window] {
     result.contains("\n{validity(finder)}\n{overtaken_warning}\n\n")
   } else if finder.period is none {
     result.contains("\n{validity(finder)}\n\n")
@@ -67,7 +68,7 @@ fn plain_times(finder: Finder, window: Size) -> Text {
     ]
   })
 
-  warning = if finder.overtaken()[window] { "\n{overtaken_warning}" } else { "" }
+  warning = if overtaken.marks(finder)[window] { "\n{overtaken_warning}" } else { "" }
   """
     {heading(finder, span)}
     {validity(finder)}{warning}

@@ -5,6 +5,7 @@ import extra/term_ui as ui
 import extra/tui
 import ./app { App }
 import ./hours
+import ./overtaken
 import ./report
 import ./runs { is_first_longest }
 import ./styles
@@ -21,7 +22,7 @@ pub fn show(edit app: App) {
   week_view.show(edit app)
 
   // These panels give up a row to the legend, so that a small screen still has room for the set.
-  has_legend = app.finder.overtaken().has(true)
+  has_legend = overtaken.marks(app.finder).has(true)
   ui.row(height: :percent(if has_legend { 35 } else { 40 }), () => {
     search_panel(edit app)
     windows_panel(edit app)
@@ -137,7 +138,7 @@ fn highlight(name: Str, query: fuzzy.Query) -> List<tui.Run> {
 fn windows_panel(edit app: App) {
   // Each row is drawn from the finder's own windows, and is told whether its own is overtaken.
   claim before window_row(windows, row, is_overtaken, _) {
-    windows == old app.finder.windows and (old app.finder).overtaken().get(row) == is_overtaken
+    windows == old app.finder.windows and overtaken.marks(old app.finder).get(row) == is_overtaken
   }
 
   ui.panel("Shared windows", width: :fill, height: :fill, () => ui.with_size((width, _) => {
@@ -151,15 +152,10 @@ fn windows_panel(edit app: App) {
     }
 
     has_focus = ui.has_focus("windows")
-    overtaken = app.finder.overtaken()
+    marks = overtaken.marks(app.finder)
     selected = ui.list("windows", app.finder.windows.size, app.selected_window, row => {
       ui.column(style: styles.list_row(row == app.selected_window, has_focus), () => {
-        window_row(
-          app.finder.windows,
-          row,
-          overtaken[row],
-          is_on_one_line: width >= window_row_columns,
-        )
+        window_row(app.finder.windows, row, marks[row], is_on_one_line: width >= window_row_columns)
       })
     })
 
