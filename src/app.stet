@@ -1,7 +1,7 @@
 // The state of the interface, and what the operator can do to it.
 import idmap { Id }
 import unicode
-import ./catalog { System }
+import ./catalog { Matches, System }
 import ./finder { Finder }
 import ./period { Period }
 import ./report
@@ -16,9 +16,7 @@ pub type App {
   // Whether the clocks were read at the real time, and not on a day that --on gave.
   pub readonly is_live: Bool,
   pub typed: Text = "",
-  // The systems that match `typed`, with the best first. One that's in the set is left out, unless
-  // `typed` is its whole name.
-  pub readonly matches: List<Id<System>> = [],
+  pub readonly matches: Matches = Matches {},
   // The highlighted row of each list, which is 0 if the list is empty.
   pub selected_match: Size = 0,
   pub selected_member: Size = 0,
@@ -45,7 +43,7 @@ pub fn App.new(take finder: Finder, take outlook: Outlook, is_live: Bool) -> App
 
 // Call this whenever `typed` has changed.
 pub fn App.search(edit self) {
-  claim every id in @matches {
+  claim every id in @matches.ids {
     @finder.catalog.systems.has(id)
       and (not @finder.chosen.has(id) or @finder.catalog.named(@typed) == id)
   }
@@ -53,33 +51,30 @@ pub fn App.search(edit self) {
   // A system whose whole name is typed is the highlighted match, even if it's in the set.
   claim every at, system in @finder.catalog.systems.values {
     if unicode.name_key(system.name) == unicode.name_key(@typed) {
-      @matches.get(@selected_match) == @finder.catalog.systems.id_at(at)
+      @matches.ids.get(@selected_match) == @finder.catalog.systems.id_at(at)
     }
   }
 
-  chosen = Set.of(@finder.chosen)
-  named = @finder.catalog.named(@typed)
-  @matches = @finder.catalog.search(@typed).filter(id => id == named or not chosen.has(id))
+  @matches = @finder.catalog.search(@typed, left_out: @finder.chosen)
   @selected_match = 0
 }
 
-// If nothing matches, the typed letters stay, to be corrected. If the match is in the set already,
-// this only clears them.
+// If nothing matches, the typed letters stay, to be corrected.
 pub fn App.add_selected(edit self) {
   // The highlighted match is in the set afterwards, and nothing else has come or gone.
   claim every id: Id<System> {
     @finder.chosen.has(id)
-      == ((old @finder.chosen).has(id) or (old @matches).get(old @selected_match) == id)
+      == ((old @finder.chosen).has(id) or (old @matches).ids.get(old @selected_match) == id)
   }
 
-  if @matches.is_empty() { return }
-  id = @matches[@selected_match]
-  @typed.clear()
-  if @finder.chosen.has(id) { return @search() }
+  if @matches.ids.is_empty() { return }
+  if @finder.add(@matches.ids[@selected_match]) {
+    @selected_member = @finder.chosen.size - 1
+    @select_longest()
+  }
 
-  @finder.add(id)
-  @selected_member = @finder.chosen.size - 1
-  @after_set_change()
+  @typed.clear()
+  @search()
 }
 
 pub fn App.remove_selected(edit self) {
@@ -92,7 +87,8 @@ pub fn App.remove_selected(edit self) {
   if @finder.chosen.is_empty() { return }
   @finder.remove(@selected_member)
   if @selected_member == @finder.chosen.size and @selected_member > 0 { @selected_member -= 1 }
-  @after_set_change()
+  @select_longest()
+  @search()
 }
 
 // Goes from the plain view to the lasting one, or back.
@@ -126,11 +122,6 @@ pub fn App.copy_selected(edit self, now: Moment) {
 
   @copied = report.local_times(@finder, @selected_window, if @is_live { now } else { none })
   @is_showing_copy = true
-}
-
-fn App.after_set_change(edit self) {
-  @search()
-  @select_longest()
 }
 
 fn App.select_longest(edit self) { @selected_window = runs.find_longest(@finder.windows) else 0 }

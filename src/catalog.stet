@@ -77,7 +77,8 @@ pub fn Catalog.parse(text: Str, moment: Moment) -> Catalog {
     }
   }
 
-  var systems = IdMap.new<System>(), lines_by_name = Map<Text, Size>()
+  var systems = IdMap.new<System>()
+  var lines = List<Size>()  // Each system's line in the file, in the order of `systems`.
   var ids_by_name_key = Map<Text, Id<System>>(), clocks_by_zone = Map<Text, ZoneClock>()
   while rows.next() {
     invariant every system in systems.values { is_set_at(system.clock, moment) }
@@ -92,11 +93,11 @@ pub fn Catalog.parse(text: Str, moment: Moment) -> Catalog {
     }
 
     key = unicode.name_key(system.name)
-    if ids_by_name_key.has(key) {
-      fail Invalid { line, problem: :repeated_name(lines_by_name[key]) }
+    if ids_by_name_key.get(key) is some(first) {
+      fail Invalid { line, problem: :repeated_name(lines[systems.position_of(first)]) }
     }
 
-    lines_by_name[key] = line
+    lines.push(line)
     ids_by_name_key[key] = systems.add(system)
   }
 
@@ -153,16 +154,24 @@ pub fn Catalog.named(self, typed: Str) -> Id<System>? {
   @ids_by_name_key.get(unicode.name_key(typed))
 }
 
-// Returns the system that's named in full, and then those whose names have the typed letters in
-// order, with the best match first.
-pub fn Catalog.search(self, typed: Str) -> List<Id<System>> {
-  claim every id in result { @systems.has(id) }
-  claim if @named(typed) is some(id) { result.first() == id }
+// `ids` has the best match first. `named` is the system whose whole name was typed, in any case.
+pub data Matches { ids: List<Id<System>> = [], named: Id<System>? = none }
 
-  ranked = fuzzy.query(typed).best_match_indexes(@names, @names.size).map(at => @systems.id_at(at))
+// Finds the systems whose names have the typed letters in order, apart from those in `left_out`. A
+// system whose whole name is typed always comes first, even if it's one of those.
+pub fn Catalog.search(self, typed: Str, left_out: [Id<System>] = []) -> Matches {
+  claim result.named == @named(typed)
+  claim if result.named is some(id) { result.ids.first() == id }
+  claim every id in result.ids {
+    @systems.has(id) and (id == result.named or not left_out.has(id))
+  }
 
   // The ranking ignores accents and the order of words, so it can put another system above the one
   // that was named. It leaves that one out if a capital was typed that its name lacks.
-  named = @named(typed) else return ranked
-  [named] + ranked.filter(id => id != named)
+  ranked = fuzzy.query(typed).best_match_indexes(@names, @names.size).map(at => @systems.id_at(at))
+  named = @named(typed)
+  unwanted = Set.of(left_out)
+  var ids = ranked.filter(id => id != named and not unwanted.has(id))
+  if named is some(id) { ids.insert(0, id) }
+  Matches { ids, named }
 }

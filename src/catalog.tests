@@ -5,7 +5,7 @@ fn parse_rows(rows: Str) -> Catalog { Catalog.parse(catalog_text(rows), winter()
 fn found(typed: Str) -> List<Text> {
   catalog =
     parse_rows("mail-db,UTC,never\nbilling-db,UTC,never\nbuild-farm,UTC,never\ndb,UTC,never")
-  catalog.search(typed).map(id => catalog.systems.at(id).name)
+  catalog.search(typed).ids.map(id => catalog.systems.at(id).name)
 }
 
 test "a row is a system, with its zone's clock at that moment" {
@@ -65,6 +65,11 @@ test "two names can't differ only in case" {
     problem: :repeated_name(2),
   }
 
+  expect parse_rows("a,UTC,never\n\nb,UTC,never\nc,UTC,never\nB,UTC,never") fails Invalid {
+    line: 6,
+    problem: :repeated_name(4),
+  }
+
   expect parse_rows("école,UTC,never\nÉCOLE,UTC,never") fails Invalid { line: 3, .. }
 }
 
@@ -93,13 +98,20 @@ test "a search ranks the names that have the letters in order" {
 test "a search ignores case unless a capital is typed, and always for a whole name" {
   expect found("DB") == ["db"] and found("MAIL").is_empty()
   catalog = parse_rows("mail,UTC,never\nMain,UTC,never")
-  expect catalog.search("mai").size == 2
-  expect catalog.search("Mai").map(id => catalog.systems.at(id).name) == ["Main"]
+  expect catalog.search("mai").ids.size == 2
+  expect catalog.search("Mai").ids.map(id => catalog.systems.at(id).name) == ["Main"]
+}
+
+test "a search leaves out the systems that it's told to, unless one is named in full" {
+  catalog = parse_rows("db-replica,UTC,never\ndb,UTC,never\nmail-db,UTC,never")
+  [replica, db, mail] = catalog.systems.ids() else panic("there are three rows")
+  expect catalog.search("d", left_out: [replica, db]) == Matches { ids: [mail], named: none }
+  expect catalog.search("db", left_out: [replica, db]) == Matches { ids: [db, mail], named: db }
 }
 
 test "a search leaves out no match, however many there are" {
   catalog = parse_rows(List.filled_by(2000, number => "db-{number},UTC,never").join("\n"))
-  expect catalog.search("") == catalog.systems.ids() and catalog.search("db").size == 2000
+  expect catalog.search("").ids == catalog.systems.ids() and catalog.search("db").ids.size == 2000
 }
 
 // With so few pieces, names often match each other.
@@ -123,7 +135,7 @@ test "a whole name finds its own system first, and each other match once" (drawn
   catalog = parse_rows(names.map(name => "{name},UTC,never").join("\n"))
   for name in names {
     for typed in [name, unicode.lower(name), "{name} "] {
-      offered = catalog.search(typed).map(id => catalog.systems.at(id).name)
+      offered = catalog.search(typed).ids.map(id => catalog.systems.at(id).name)
       matching = names.keys().filter(other => fuzzy.query(typed).score(other) is not none)
       expect offered.first() == name and offered.sorted() == matching.sorted()
     }

@@ -65,13 +65,16 @@ pub fn Finder.member(self, position: Size) -> read System {
   @catalog.systems.at(@chosen[position])
 }
 
-// Adding a system that's already in the set changes nothing.
-pub fn Finder.add(edit self, id: Id<System>) {
+// Returns whether the set changed, which it doesn't if the system was in it already.
+pub fn Finder.add(edit self, id: Id<System>) -> Bool {
   require @catalog.systems.has(id)
+  claim result == not (old @chosen).has(id)
   claim @chosen == if (old @chosen).has(id) { old @chosen } else { old @chosen + [id] }
 
-  @chosen.push_unique(id)
+  if @chosen.has(id) { return false }
+  @chosen.push(id)
   @windows = shared_windows(@catalog.systems, @chosen, @clock, @period)
+  true
 }
 
 pub fn Finder.remove(edit self, position: Size) {

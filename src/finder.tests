@@ -42,8 +42,8 @@ test "removing a system widens the windows, and an empty set has none" {
 
 test "a system is added only once" {
   var finder = finder_with(tokyo)
-  finder.add(finder.chosen[0])
-  expect finder.chosen.size == 1
+  was_added = finder.add(finder.chosen[0])
+  expect not was_added and finder.chosen.size == 1
 }
 
 test "the windows hold until the first change of a system's clock or the operator's" {
@@ -73,7 +73,7 @@ test "lasting windows follow the set, and the plain ones come back" {
   expect finder.window_texts() == ["Sun 22:00-Mon 01:00"]
   finder.remove(1)
   expect finder.window_texts() == ["Sun 21:00-Mon 03:00"]
-  finder.add(finder.catalog.systems.id_at(1))
+  _ = finder.add(finder.catalog.systems.id_at(1))
   expect finder.window_texts() == ["Sun 22:00-Mon 01:00"]
   finder.set_period(none)
   expect finder.window_texts() == ["Sun 22:00-Mon 02:00"]

@@ -44,7 +44,7 @@ pub fn empty_finder(systems: Str, clock: ZoneClock) -> Finder {
 // Returns a finder whose set has all of these systems, in order.
 pub fn finder_with(systems: Str, clock: ZoneClock = clock_at(winter(), "UTC")) -> Finder {
   var finder = empty_finder(systems, clock)
-  for id in finder.catalog.systems.ids() { finder.add(id) }
+  for id in finder.catalog.systems.ids() { _ = finder.add(id) }
   finder
 }
 

@@ -180,7 +180,7 @@ test "the search takes the same input wherever the focus is" {
   _ = in_search.press("auth\rbil{input}")
   _ = elsewhere.press("auth\rbil{each("\t", shift_tab)}{input}")
   expect elsewhere.app.typed == in_search.app.typed
-  expect elsewhere.app.matches.size == in_search.app.matches.size
+  expect elsewhere.app.matches.ids.size == in_search.app.matches.ids.size
   expect elsewhere.set() == ["auth-gateway"]
 
   // So Enter adds the match.

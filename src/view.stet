@@ -102,18 +102,17 @@ fn search_panel(edit app: App) {
 }
 
 fn match_list(edit app: App) {
-  if app.matches.is_empty() { return hint("No system outside the set matches.") }
+  if app.matches.ids.is_empty() { return hint("No system outside the set matches.") }
 
   query = fuzzy.query(app.typed)
-  named = app.finder.catalog.named(app.typed)
   has_focus = ui.has_focus("search")
-  count = app.matches.size
+  count = app.matches.ids.size
   app.selected_match = ui.list("matches", count, app.selected_match, takes_focus: false, row => {
-    id = app.matches[row]
+    id = app.matches.ids[row]
     name = app.finder.catalog.systems.at(id).name
 
     // All of a whole name matches, whichever case it was typed in.
-    var parts = if id == named {
+    var parts = if id == app.matches.named {
       highlight(name, fuzzy.query(name))
     } else {
       highlight(name, query)

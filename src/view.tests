@@ -147,7 +147,7 @@ test "any keys, at any size, leave each selection in its list" (
     operator.session.send_event(events[choice % events.size])
     _ = operator.press("")
     app = operator.app
-    expect app.selected_match < max(app.matches.size, 1)
+    expect app.selected_match < max(app.matches.ids.size, 1)
     expect app.selected_member < max(app.finder.chosen.size, 1)
     expect app.selected_window < max(app.finder.windows.size, 1)
   }
