@@ -16,17 +16,9 @@ const partial_warning = "Only part of the window falls here. Check its times."
 // Returns the text that's copied out: one window on the operator's clock, and then on each
 // system's. `now` is the time of the copy, or none if --on gave the day.
 pub fn local_times(finder: Finder, window: Size, now: Moment?) -> Text {
-  // A plain table has a row for each system, with this window on that system's clock beside its
-  // name.
-  claim before unicode.format_table(table_rows, _) {
-    if finder.period is none {
-      table_rows.size == finder.chosen.size and every position, id in finder.chosen {
-        table_rows[position].get(0)
-            == hours.format_span(finder.plain_local_window(window, position))
-          and table_rows[position].get(1) == finder.catalog.systems.at(id).name
-      }
-    }
-  }
+  // Every table is of this set and this window.
+  claim never uses unicode.format_table except [local_table]
+  claim before local_table(given, shown, _) { identical(given, finder) and shown == window }
 
   // A plain "Valid" line has the warning under it if the window is overtaken, and a blank line if
   // not.
@@ -45,9 +37,6 @@ pub fn local_times(finder: Finder, window: Size, now: Moment?) -> Text {
     }
   }
 
-  // Every season's table is of this window.
-  claim before season_table(_, _, shown) { shown == window }
-
   if finder.period is some(period) {
     lasting_times(finder, period, window)
   } else if finder.windows[window].length == minutes_per_week {
@@ -58,22 +47,14 @@ pub fn local_times(finder: Finder, window: Size, now: Moment?) -> Text {
 }
 
 fn plain_times(finder: Finder, window: Size) -> Text {
-  span = finder.windows[window]
-  rows: List<List<Text>> = List.filled_by(finder.chosen.size, position => {
-    system = finder.member(position)
-    [
-      hours.format_span(finder.plain_local_window(window, position)),
-      system.name,
-      system.clock.label(),
-    ]
-  })
+  proved require finder.period is none
 
   warning = if overtaken.marks(finder)[window] { "\n{overtaken_warning}" } else { "" }
   """
-    {heading(finder, span)}
+    {heading(finder, finder.windows[window])}
     {validity(finder)}{warning}
 
-    {unicode.format_table(rows, [])}
+    {local_table(finder, window, season: none)}
     """
 }
 
@@ -88,10 +69,10 @@ fn next_turn(finder: Finder, window: Size, now: Moment?) -> Text {
 
   // A turn that's refused has only the reason.
   claim if turn.next(finder, window, now) fails turn.Problem(problem) {
-    result == "No dates: {reason(problem)}.\n"
+    result == "No dates: {reason(problem)}\n"
   }
 
-  dates = turn.next(finder, window, now) catch problem { return "No dates: {reason(problem)}.\n" }
+  dates = turn.next(finder, window, now) catch problem { return "No dates: {reason(problem)}\n" }
   var text = "Next turn: {format_dates(dates.own)} ({own_zone(finder)})\n"
   for position, local in dates.members {
     text.add("{format_dates(local)}  {finder.member(position).name}\n")
@@ -106,13 +87,14 @@ fn format_dates(dates: Dates) -> Text {
   "{start} ({format_offset(at_start)}) to {end} ({format_offset(at_end)})"
 }
 
+// Returns all that follows "No dates:", with its full stop.
 fn reason(problem: turn.Problem) -> Text {
   match problem {
-    :own_clock_changes => "my own clock is changed before the next turn ends"
-    :outside_hours(name) => "the clock change puts the next turn outside {name}'s hours"
-    :fractional_offset(name) => "by then, {name}'s zone isn't a whole number of minutes from UTC"
-    :outside_calendar => "the next turn isn't within the years 0000 to 9999"
-    :already_begun => "that turn has already begun. Start the finder again for the next one"
+    :own_clock_changes => "my own clock is changed before the next turn ends."
+    :outside_hours(name) => "the clock change puts the next turn outside {name}'s hours."
+    :fractional_offset(name) => "by then, {name}'s zone isn't a whole number of minutes from UTC."
+    :outside_calendar => "the next turn isn't within the years 0000 to 9999."
+    :already_begun => "that turn has already begun. Start the finder again for the next one."
   }
 }
 
@@ -124,7 +106,7 @@ fn lasting_times(finder: Finder, period: Period, window: Size) -> Text {
   for season in period.seasons_or_panic(finder.clock, finder.member_clocks()) {
     match season.coverage(span) {
       :whole => {
-        text.add("\n{season_heading(season)}\n{season_table(finder, season, window)}")
+        text.add("\n{season_heading(season)}\n{local_table(finder, window, season)}")
         for cut in period.cuts(season, span) { text.add("{cut_warning(season, cut)}\n") }
       }
       :part => text.add("\n{season_heading(season)}\n{partial_warning}\n")
@@ -144,23 +126,38 @@ fn cut_warning(season: Season, cut: Moment) -> Text {
   "Warning: a clock change cuts the turn at {season.own.format(cut)}. Check its times."
 }
 
-fn season_table(finder: Finder, season: Season, window: Size) -> Text {
-  proved require has_whole_window(finder, season, window)
+// Returns the table for one season of a lasting copy, or with none, that of a plain copy.
+fn local_table(finder: Finder, window: Size, season: read Season?) -> Text {
+  proved require if season is some(given) {
+    has_whole_window(finder, given, window)
+  } else {
+    finder.period is none
+  }
 
   // The table has a row for each system, with this window on that system's clock beside its name.
   claim before unicode.format_table(table_rows, _) {
     table_rows.size == finder.chosen.size and every position, id in finder.chosen {
-      table_rows[position].get(0)
-          == hours.format_span(finder.lasting_local_window(season, window, position))
+      local = if season is some(given) {
+        finder.lasting_local_window(given, window, position)
+      } else {
+        finder.plain_local_window(window, position)
+      }
+
+      table_rows[position].get(0) == hours.format_span(local)
         and table_rows[position].get(1) == finder.catalog.systems.at(id).name
     }
   }
 
-  rows: List<List<Text>> = List.filled_by(finder.chosen.size, position => [
-    hours.format_span(finder.lasting_local_window(season, window, position)),
-    finder.member(position).name,
-    season.others[position].label(),
-  ])
+  rows: List<List<Text>> = List.filled_by(finder.chosen.size, position => {
+    system = finder.member(position)
+    (local, label) = if season is some(given) {
+      (finder.lasting_local_window(given, window, position), given.others[position].label())
+    } else {
+      (finder.plain_local_window(window, position), system.clock.label())
+    }
+
+    [hours.format_span(local), system.name, label]
+  })
 
   unicode.format_table(rows, [])
 }
