@@ -8,11 +8,13 @@ import ./report
 import ./runs { is_first_longest }
 
 // The period that the lasting view covers, or the reason why there can't be such a view.
-pub type Outlook = covers(Period) | refused(Text)
+pub type LastingPeriod = usable(Period) | refused(reason: Text)
+
+pub type Dialog = local_times | no_lasting_view(reason: Text)
 
 pub type App {
   pub readonly finder: Finder,
-  pub readonly outlook: Outlook,
+  pub readonly lasting_period: LastingPeriod,
   // Whether the clocks were read at the real time, and not on a day that --on gave.
   pub readonly is_live: Bool,
   pub typed: Text = "",
@@ -23,8 +25,7 @@ pub type App {
   pub readonly selected_window: Size = 0,
   // The last window that was copied out, or empty if none has been.
   pub readonly copied: Text = "",
-  pub is_showing_copy: Bool = false,
-  pub is_showing_refusal: Bool = false,
+  pub open_dialog: Dialog? = none,
 }
   // Each change to the set or of the view selects the longest window.
   claim every method {
@@ -35,8 +36,8 @@ pub type App {
   }
   claim every method { @is_live == old @is_live }
 
-pub fn App.new(take finder: Finder, take outlook: Outlook, is_live: Bool) -> App {
-  var app = App { finder, outlook, is_live }
+pub fn App.new(take finder: Finder, take lasting_period: LastingPeriod, is_live: Bool) -> App {
+  var app = App { finder, lasting_period, is_live }
   app.search()
   app
 }
@@ -93,7 +94,7 @@ pub fn App.remove_selected(edit self) {
 
 // Goes from the plain view to the lasting one, or back.
 pub fn App.switch_view(edit self) {
-  claim if @outlook is :covers(period) {
+  claim if @lasting_period is :usable(period) {
     if old @finder.period is none { @finder.period == period } else { @finder.period is none }
   }
 
@@ -101,13 +102,13 @@ pub fn App.switch_view(edit self) {
   claim @finder.chosen == old @finder.chosen and @typed == old @typed
   claim @matches == old @matches and @selected_match == old @selected_match
 
-  @is_showing_copy = false
-  match @outlook {
-    :covers(period) => {
+  match @lasting_period {
+    :usable(period) => {
       @finder.set_period(if @finder.period is none { period } else { none })
       @select_longest()
+      @open_dialog = none
     }
-    :refused(_) => @is_showing_refusal = true
+    :refused(reason) => @open_dialog = :no_lasting_view(reason)
   }
 }
 
@@ -121,7 +122,7 @@ pub fn App.copy_selected(edit self, now: Moment) {
     == report.local_times(old @finder, old @selected_window, if old @is_live { now } else { none })
 
   @copied = report.local_times(@finder, @selected_window, if @is_live { now } else { none })
-  @is_showing_copy = true
+  @open_dialog = :local_times
 }
 
 fn App.select_longest(edit self) { @selected_window = runs.find_longest(@finder.windows) else 0 }

@@ -140,7 +140,7 @@ fn start(options: Options) -> App {
     return App.new(finder, :refused("{e.message}"), is_live)
   }
 
-  var app = App.new(finder, :covers(period), is_live)
+  var app = App.new(finder, :usable(period), is_live)
   if options.until is not none { app.switch_view() }
   app
 }

@@ -32,11 +32,11 @@ pub fn Operator.new(
   until: time.Date? = none,
 ) -> Operator {
   finder = empty_finder(systems, clock_at(now, zone_name))
-  outlook = app.Outlook.covers(Period.new(finder.clock, until))
+  period = Period.new(finder.clock, until)
 
   // The simulated clock has nothing to do with `now`, so this is as with --on.
   Operator {
-    app: App.new(finder, outlook, is_live: false),
+    app: App.new(finder, :usable(period), is_live: false),
     session: ui.Session.new(size, styles.theme),
   }
 }

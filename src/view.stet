@@ -3,7 +3,7 @@ import screen_io { ScreenIo }
 import extra/fuzzy
 import extra/term_ui as ui
 import extra/tui
-import ./app { App }
+import ./app { App, Dialog }
 import ./hours
 import ./overtaken
 import ./report
@@ -40,8 +40,7 @@ pub fn show(edit app: App) {
   if not app.typed.is_empty() and ui.is_pressed(:escape, help: "clear") { app.typed.clear() }
   switch_key(edit app)
   quit_key()
-  if app.is_showing_copy { copy_dialog(edit app) }
-  if app.is_showing_refusal and app.outlook is :refused(reason) { refusal_dialog(edit app, reason) }
+  if app.open_dialog is some(open) { dialog(edit app, open) }
 
   // No letter is a shortcut, so a name can be typed or pasted wherever the focus is.
   ui.on_event(event => {
@@ -207,40 +206,34 @@ fn send_copy(edit app: App) {
   ScreenIo.write(tui.copy_to_clipboard(app.copied))
 }
 
-// A terminal doesn't say whether it took the text, so the operator also gets to see it.
-fn copy_dialog(edit app: App) {
-  ui.dialog("copy", "Local times", width: :fill, gap: 1, () => {
-    hint("Sent to the terminal's clipboard. This is also printed when you quit.")
-    if app.finder.period is none {
-      ui.text(app.copied.trim_end())
-    } else {
-      scrolling_text(app.copied.trim_end())
+fn dialog(edit app: App, open: Dialog) {
+  (name, title) = match open {
+    :local_times => ("copy", "Local times")
+    :no_lasting_view(_) => ("refusal", "No lasting view")
+  }
+
+  ui.dialog(name, title, width: :fill, gap: 1, () => {
+    match open {
+      :local_times => copied_text(app)
+      :no_lasting_view(reason) => ui.text(reason)
     }
 
-    if ui.is_pressed(:escape, help: "close") or ui.is_pressed(:enter) {
-      app.is_showing_copy = false
-    }
-
-    switch_key(edit app)
+    if ui.is_pressed(:escape, help: "close") or ui.is_pressed(:enter) { app.open_dialog = none }
+    if open is :local_times { switch_key(edit app) }
     quit_key()
     ui.key_help()
   })
+}
+
+// A terminal doesn't say whether it took the text, so the operator also gets to see it.
+fn copied_text(app: App) {
+  hint("Sent to the terminal's clipboard. This is also printed when you quit.")
+  text = app.copied.trim_end()
+  if app.finder.period is none { ui.text(text) } else { scrolling_text(text) }
 }
 
 // A lasting copy can have thousands of lines, and a list only lays out those in sight.
 fn scrolling_text(text: Str) {
   lines = text.lines()
   ui.scroll_list("lines", lines.size, height: :fit, row => ui.text(lines[row]))
-}
-
-fn refusal_dialog(edit app: App, reason: Str) {
-  ui.dialog("refusal", "No lasting view", width: :fill, gap: 1, () => {
-    ui.text(reason)
-    if ui.is_pressed(:escape, help: "close") or ui.is_pressed(:enter) {
-      app.is_showing_refusal = false
-    }
-
-    quit_key()
-    ui.key_help()
-  })
 }

@@ -203,9 +203,14 @@ test "Ctrl-T selects the longest window, and the marks and the red line go and c
 test "Ctrl-T works wherever the focus is, and keeps the set and the search" {
   var operator = Operator.new()
   _ = operator.press("auth\roq\rbil{down}{each("", "\t", shift_tab, "\t\r")}")
-  focus = if operator.app.is_showing_copy { "windows" } else { operator.session.focused_name() }
+  focus = if operator.app.open_dialog == :local_times {
+    "windows"
+  } else {
+    operator.session.focused_name()
+  }
+
   frame = operator.press(ctrl_t)
-  expect frame.text().contains("through every clock change") and not operator.app.is_showing_copy
+  expect frame.text().contains("through every clock change") and operator.app.open_dialog is none
   expect operator.set() == ["auth-gateway", "order-queue"]
   expect operator.app.typed == "bil" and operator.app.selected_match == 1
   expect operator.session.focused_name() == focus
