@@ -118,10 +118,12 @@ pub spec fn shows_between(clock: ZoneClock, start: Moment, end: Moment, minute: 
   }
 }
 
-const first_monday = Moment.epoch() + 4 * 24h
+const first_monday = WallTime { micros: 4 * minutes_per_day * micros_per_minute }
 
-// The time from the first Monday of 1970 to what this clock, left as it's set, shows at `moment`.
-fn ZoneClock.since_monday(self, moment: Moment) -> Duration { moment - first_monday + 1m * @offset }
+// Counts from the first Monday of 1970 to what this clock, left as it's set, shows at `moment`.
+fn ZoneClock.micros_since_monday(self, moment: Moment) -> Int {
+  @wall_time(moment).micros - first_monday.micros
+}
 
 // Returns the minutes of the week that this clock, left as it's set, shows from `start` up to
 // `end`, however briefly.
@@ -131,8 +133,8 @@ pub fn ZoneClock.shown_between(self, start: Moment, end: Moment) -> Span {
     result.covers(minute) == shows_between(self, start, end, minute)
   }
 
-  first = @since_monday(start).micros().floor_div(micros_per_minute)
-  last = @since_monday(end - 1us).micros().floor_div(micros_per_minute)
+  first = @micros_since_monday(start).floor_div(micros_per_minute)
+  last = @micros_since_monday(end - 1us).floor_div(micros_per_minute)
   span = Span { start: week.wrap(first), length: min(last - first + 1, minutes_per_week) }
 
   // This names a moment at which each of those minutes is shown.
@@ -140,6 +142,8 @@ pub fn ZoneClock.shown_between(self, start: Moment, end: Moment) -> Span {
     if span.covers(minute) { shows_between(self, start, end, minute) }
   } by {
     spec moment = min(start + 1m * week.wrap(minute - span.start), end - 1us)
+    prove @micros_since_monday(moment).floor_div(micros_per_minute)
+      == first + week.wrap(minute - span.start)
     prove start <= moment < end and minute_shown(moment.micros(), @offset * 60) == minute
   }
 
@@ -151,7 +155,7 @@ pub fn ZoneClock.shown_between(self, start: Moment, end: Moment) -> Span {
 pub fn ZoneClock.time_until(self, minute: Minute) -> Duration {
   claim next_strikes(self, minute, @read_at.micros() + result.micros())
 
-  within_week(1m * minute - @since_monday(@read_at))
+  within_week(minute * micros_per_minute - @micros_since_monday(@read_at))
 }
 
 // How long it is at `moment` since this clock, left as it's set, last struck `minute`.
@@ -159,12 +163,12 @@ pub fn ZoneClock.time_since(self, minute: Minute, moment: Moment) -> Duration {
   claim 0s <= result < 1m * minutes_per_week
   claim strikes(self, minute, moment.micros() - result.micros())
 
-  within_week(@since_monday(moment) - 1m * minute)
+  within_week(@micros_since_monday(moment) - minute * micros_per_minute)
 }
 
 // Adds or takes away whole weeks, to leave a time that's less than a week and isn't negative.
-fn within_week(time: Duration) -> Duration {
-  1us * time.micros().floor_mod(minutes_per_week * micros_per_minute)
+fn within_week(micros: Int) -> Duration {
+  1us * micros.floor_mod(minutes_per_week * micros_per_minute)
 }
 
 // As in "Asia/Kolkata, UTC+05:30".
