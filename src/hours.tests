@@ -96,7 +96,8 @@ test "a span reads back as it was written, unless it comes around to its own day
 type Weekday = Int where 0 <= it < 7
 type DayMinute = Int where 0 <= it < 1440
 
-// Nothing is proved about reading hours, and a slip there would give wrong windows that look right.
+// Only the length of a stretch that names its last day is proved, and a slip in reading the rest
+// would give wrong windows that look right.
 test "hours on a range of days allow just the minutes that README.md says" (
   first: Weekday,
   last: Weekday,

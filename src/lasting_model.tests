@@ -1,6 +1,6 @@
 // Compares the lasting view and its copies with a slow model, which steps through every minute of
-// the period and asks each zone's own rules what its clock shows. The model is written from the
-// ticket, and calls none of the program's code.
+// the period and asks each zone's own rules what its clock shows. The model is written from
+// README.md and NOTES.md, and calls none of the program's code.
 import time
 import zone { Zone }
 import ./operator { Operator, ctrl_t, down, single_spaced, strip_of, up, window_rows }

@@ -1,5 +1,5 @@
 // Compares all that the operator sees and copies with a slow model, after each of many steps. The
-// model is written from SPEC.md and NOTES.md, and calls none of the program's code.
+// model is written from SPEC.md, README.md and NOTES.md, and calls none of the program's code.
 import screen_io { ScreenIo }
 import extra/term_ui as ui
 import extra/tui
