@@ -231,18 +231,18 @@ test "a turn after the year 9999 isn't given a wrong date" {
     .ends_with("\n\nNo dates: the next turn isn't within the years 0000 to 9999.\n")
 }
 
-fn clock_at(time: Str) -> FakeClock { FakeClock { ms: moment(time).ms() } }
+fn time_is(time: Str) -> FakeClock { FakeClock { ms: moment(time).ms() } }
 
-test "without --on, the next turn counts from now" with Clock = clock_at("2027-01-07T12:34:56Z") {
+test "without --on, the next turn counts from now" with Clock = time_is("2027-01-07T12:34:56Z") {
   expect copy_after(copy_longest, "--zone UTC").ends_with("\n\n{sunday_dates}")
 }
 
-test "a turn that began 30 seconds ago isn't next" with Clock = clock_at("2027-01-10T22:00:30Z") {
+test "a turn that began 30 seconds ago isn't next" with Clock = time_is("2027-01-10T22:00:30Z") {
   expect copy_after(copy_longest, "--zone UTC")
     .contains("\nNext turn: 2027-01-17 22:00 to 2027-01-18 02:00 (UTC)\n")
 }
 
-test "a copy has dates only in the plain view" with Clock = clock_at("2027-01-07T12:34:56Z") {
+test "a copy has dates only in the plain view" with Clock = time_is("2027-01-07T12:34:56Z") {
   options = "--zone UTC --until 2027-12-31"
   if each(true, false) {
     text = copy_after(copy_longest, options)
